@@ -1,0 +1,236 @@
+// Solves a scene as a person would, and measures how far ahead that has to look.
+//
+// The route is penciled in from both ends. A swing is drawn only when the other choice has been
+// ruled out, by following it for a few swings and seeing that it always comes to grief:
+// - the sofa has nowhere to go, or the other end of the route has nowhere to come from;
+// - the ends meet while something fallen is unexplained; or
+// - something fallen is cut off, so that each swing that would hit it has no way in or no way out.
+// Swings that are traced to see that something is cut off count toward the look-ahead too.
+import ./scene { Scene }
+import ./sofa { Sofa, Swing }
+
+pub data Deduction { route: List<Swing>, look_ahead: Int }
+
+// Returns none if looking `max_look_ahead` swings ahead isn't enough to find a route. Each swing is
+// settled by the shortest look that will do, and the result has the longest of those.
+pub fn deduce(scene: Scene, max_look_ahead: Int) -> Deduction? {
+  streets = Streets.of(scene)
+  var pencil = Pencil.new(scene, streets)
+  var outward = List<Swing>(), homeward = List<Swing>(), look_ahead = 0
+  while not pencil.is_joined() {
+    step = try pencil.easiest_step(streets, max_look_ahead)
+    move = streets.moves[step.move]
+    pencil.draw(move, step.direction)
+    look_ahead = max(look_ahead, step.look_ahead)
+    match step.direction {
+      :forward => outward.push(move.swing)
+      :backward => homeward.push(move.swing)
+    }
+  }
+
+  if not pencil.explains_everything() { return none }
+  Deduction { route: outward + homeward.reversed(), look_ahead }
+}
+
+// A position of the sofa, numbered by the square under its middle.
+type Place = Size
+
+fn place_of(sofa: Sofa, scene: Scene) -> Place { sofa.middle().y * scene.size + sofa.middle().x }
+
+table Direction | opposite: Direction {
+  forward       | :backward
+  backward      | :forward
+}
+
+// A swing that spares everything standing. Its victims are indexes into the fallen clues.
+data Move { swing: Swing, before: Place, after: Place, victims: List<Size> }
+
+fn Move.destination(self, direction: Direction) -> Place {
+  if direction == :forward { @after } else { @before }
+}
+
+// Every move in a scene, and their indexes by place and by victim.
+type Streets {
+  moves: List<Move>,
+  leaving: List<List<Size>>,
+  arriving: List<List<Size>>,
+  hitting: List<List<Size>>,
+}
+
+// Each rider keeps to alternate crossings, and the sofa changes its heading at each swing. So a
+// place fixes who is where and whose turn it is, however the sofa got there.
+fn Streets.of(scene: Scene) -> Streets {
+  fallen = scene.clues.filter(clue => clue.fate == :fallen)
+  standing = scene.clues.filter(clue => clue.fate == :standing)
+  place_count = scene.size * scene.size
+  var streets = Streets {
+    moves: [],
+    leaving: List.filled(place_count, []),
+    arriving: List.filled(place_count, []),
+    hitting: List.filled(fallen.size, []),
+  }
+
+  for swing in every_swing(scene) {
+    if standing.any(clue => swing.sweeps(clue.square)) { continue }
+    var victims = List<Size>()
+    for victim, clue in fallen {
+      if swing.sweeps(clue.square) { victims.push(victim) }
+    }
+
+    before = place_of(swing.before(), scene)
+    after = place_of(swing.after(), scene)
+    streets.add(Move { swing, before, after, victims })
+  }
+
+  streets
+}
+
+// The swings that could follow from the start if nothing were in the way.
+fn every_swing(scene: Scene) -> List<Swing> {
+  var swings = List<Swing>(), waiting: List<Sofa> = [scene.start]
+  var is_seen = List.filled(scene.size * scene.size, false)
+  while waiting.pop() is some(sofa) {
+    if replace(edit is_seen[place_of(sofa, scene)], true) { continue }
+    for swing in sofa.swings(scene.size) {
+      swings.push(swing)
+      waiting.push(swing.after())
+    }
+  }
+
+  swings
+}
+
+fn Streets.add(edit self, take move: Move) {
+  @leaving[move.before].push(@moves.size)
+  @arriving[move.after].push(@moves.size)
+  for victim in move.victims { @hitting[victim].push(@moves.size) }
+  @moves.push(move)
+}
+
+fn Streets.moves_from(self, place: Place, direction: Direction) -> [Size] {
+  if direction == :forward { @leaving[place] } else { @arriving[place] }
+}
+
+// The route so far: forward from the start to `head`, and backward from the finish to `tail`.
+type Pencil { head: Place, tail: Place, is_used: List<Bool>, hit_counts: List<Int> }
+
+data Step { move: Size, direction: Direction, look_ahead: Int }
+
+fn Pencil.new(scene: Scene, streets: Streets) -> Pencil {
+  head = place_of(scene.start, scene)
+  tail = place_of(scene.finish, scene)
+  is_used = List.filled_by(streets.leaving.size, place => place == head or place == tail)
+  Pencil { head, tail, is_used, hit_counts: List.filled(streets.hitting.size, 0) }
+}
+
+fn Pencil.is_joined(self) -> Bool { @head == @tail }
+fn Pencil.explains_everything(self) -> Bool { not @hit_counts.has(0) }
+
+// The end of the route that grows in this direction.
+fn Pencil.tip(self, direction: Direction) -> Place {
+  if direction == :forward { @head } else { @tail }
+}
+
+// Whether the route could grow into this place. The only used one is its own other end.
+fn Pencil.may_enter(self, place: Place, direction: Direction) -> Bool {
+  not @is_used[place] or place == @tip(direction.opposite)
+}
+
+fn Pencil.draw(edit self, move: Move, direction: Direction) {
+  if direction == :forward { @head = move.after } else { @tail = move.before }
+  @is_used[move.destination(direction)] = true
+  for victim in move.victims { @hit_counts[victim] += 1 }
+}
+
+fn Pencil.erase(edit self, move: Move, direction: Direction) {
+  @is_used[move.destination(direction)] = @is_joined()
+  if direction == :forward { @head = move.before } else { @tail = move.after }
+  for victim in move.victims { @hit_counts[victim] -= 1 }
+}
+
+// Finds the swing, at either end, that the shortest look shows to be the only one possible.
+fn Pencil.easiest_step(edit self, streets: Streets, max_look_ahead: Int) -> Step? {
+  for look_ahead in 1..=max_look_ahead {
+    for direction in Direction.all {
+      var plausible = List<Size>()
+      for move in streets.moves_from(@tip(direction), direction) {
+        if @is_plausible(streets, streets.moves[move], direction, look_ahead) {
+          plausible.push(move)
+        }
+      }
+
+      if plausible is [move] { return Step { move, direction, look_ahead } }
+    }
+  }
+
+  none
+}
+
+// Whether a move survives a look of this many swings, counting itself. The pencil is left as it
+// was.
+fn Pencil.is_plausible(
+  edit self,
+  streets: Streets,
+  move: Move,
+  direction: Direction,
+  look: Int,
+) -> Bool {
+  if not @may_enter(move.destination(direction), direction) { return false }
+  @draw(move, direction)
+  survives = @can_go_on(streets, direction, look - 1)
+  @erase(move, direction)
+  survives
+}
+
+fn Pencil.can_go_on(edit self, streets: Streets, direction: Direction, look: Int) -> Bool {
+  if @is_joined() { return @explains_everything() }
+  if look == 0 { return true }
+  if not @has_way(streets, @tip(direction.opposite), direction.opposite, look) { return false }
+  for victim in 0..@hit_counts.size {
+    if @hit_counts[victim] == 0 and not @can_hit(streets, victim, look) { return false }
+  }
+
+  for move in streets.moves_from(@tip(direction), direction) {
+    if @is_plausible(streets, streets.moves[move], direction, look) { return true }
+  }
+
+  false
+}
+
+// Whether some swing that hits the victim has both a way in and a way out.
+fn Pencil.can_hit(edit self, streets: Streets, victim: Size, look: Int) -> Bool {
+  for index in streets.hitting[victim] {
+    move = streets.moves[index]
+    if not @may_enter(move.before, :backward) or not @may_enter(move.after, :forward) { continue }
+    used_before = replace(edit @is_used[move.before], true)
+    used_after = replace(edit @is_used[move.after], true)
+    is_open = @has_way(streets, move.before, :backward, look - 1)
+      and @has_way(streets, move.after, :forward, look - 1)
+    @is_used[move.before] = used_before
+    @is_used[move.after] = used_after
+    if is_open { return true }
+  }
+
+  false
+}
+
+// Whether the sofa can go on from here for this many swings, or else join the route before then.
+fn Pencil.has_way(
+  edit self,
+  streets: Streets,
+  place: Place,
+  direction: Direction,
+  look: Int,
+) -> Bool {
+  if look == 0 or place == @tip(direction.opposite) { return true }
+  for index in streets.moves_from(place, direction) {
+    next = streets.moves[index].destination(direction)
+    if not @may_enter(next, direction) { continue }
+    was_used = replace(edit @is_used[next], true)
+    is_open = @has_way(streets, next, direction, look - 1)
+    @is_used[next] = was_used
+    if is_open { return true }
+  }
+
+  false
+}

@@ -1,0 +1,68 @@
+import random
+import ./puzzle { Puzzle }
+import ./scene { Clue, fate_of }
+import ./sketches { route, scene_of }
+import ./sofa { all_squares }
+
+const short_way = "A1 C1 C3 E3 E5"
+const long_way = "A1 C1 C3 E3 E1 G1 G3 E3 E5"
+
+test "when each wrong swing hits something, one swing is far enough to look" {
+  expect deduce(scene_of(7, short_way, standing: "E1 A3"), 9)
+    == Deduction { route: route(short_way), look_ahead: 1 }
+}
+
+// From C3 and E3, the sofa could turn up toward E1 and G1, and only then would it be stopped by G3.
+// From the finish, the way back by G3 is closed at once.
+test "the route is worked from whichever end is easier" {
+  expect deduce(scene_of(7, short_way, standing: "G3 A3"), 9)
+    == Deduction { route: route(short_way), look_ahead: 1 }
+}
+
+// Going back from the finish, the sofa could have come by G3, but G1 and G5 close both ways to
+// there.
+test "a dead end takes a look as long as it is" {
+  dead_end = scene_of(7, short_way, standing: "G1 A3 G5")
+  expect deduce(dead_end, 9) == Deduction { route: route(short_way), look_ahead: 2 }
+  expect deduce(dead_end, 1) is none
+}
+
+test "something fallen can force a detour" {
+  deduction = deduce(scene_of(7, long_way, fallen: "G1", standing: "A3 G5 C5"), 9)
+  expect deduction?.route == route(long_way)
+}
+
+test "a scene with two routes or with none is never solved" {
+  expect deduce(scene_of(7, short_way, standing: "A3"), 12) is none
+  expect deduce(scene_of(7, short_way, standing: "B2"), 12) is none
+  expect deduce(scene_of(7, short_way, fallen: "A7", standing: "E1 A3"), 12) is none
+}
+
+// A random trip, with a random share of the squares as clues.
+fn random_case(seed: u32) -> (Scene, List<Swing>) {
+  var rng = random.new(seed), trip = route("A1 C1 C3")
+  var scene = scene_of(9, "A1 C1 C3")
+  for _ in 0..rng.between(2, 16) {
+    open =
+      scene.finish.swings(9).filter(swing => not scene.has_been(trip, trip.size, swing.after()))
+    swing = rng.choice(open) else break
+    trip.push(swing)
+    scene.finish = swing.after()
+  }
+
+  squares = rng.sample(all_squares(9), rng.between(5, 60))
+  scene.clues = squares.map(square => Clue { square, fate: fate_of(square, trip) })
+  (scene, trip)
+}
+
+test "with a long enough look, reasoning agrees with trying every route" (seed: u32) {
+  (scene, trip) = random_case(seed)
+  expect deduce(scene, 40)?.route == Puzzle.verify(scene, trip)?.answer
+}
+
+test "the look-ahead is the least that will do" (seed: u32) {
+  (scene, _) = random_case(seed)
+  deduction = deduce(scene, 40) else return
+  expect deduce(scene, deduction.look_ahead) == deduction
+  expect deduce(scene, deduction.look_ahead - 1) is none
+}
