@@ -60,8 +60,8 @@ type Streets {
 // Each rider keeps to alternate crossings, and the sofa changes its heading at each swing. So a
 // place fixes who is where and whose turn it is, however the sofa got there.
 fn Streets.of(scene: Scene) -> Streets {
-  fallen = scene.clues.filter(clue => clue.fate == :fallen)
-  standing = scene.clues.filter(clue => clue.fate == :standing)
+  fallen = scene.squares(:fallen)
+  standing = scene.squares(:standing)
   place_count = scene.size * scene.size
   var streets = Streets {
     moves: [],
@@ -71,10 +71,10 @@ fn Streets.of(scene: Scene) -> Streets {
   }
 
   for swing in every_swing(scene) {
-    if standing.any(clue => swing.sweeps(clue.square)) { continue }
+    if standing.any(square => swing.sweeps(square)) { continue }
     var victims = List<Size>()
-    for victim, clue in fallen {
-      if swing.sweeps(clue.square) { victims.push(victim) }
+    for victim, square in fallen {
+      if swing.sweeps(square) { victims.push(victim) }
     }
 
     before = place_of(swing.before(), scene)

@@ -5,6 +5,10 @@ pub type Fate = fallen | standing
 pub data Clue { square: Square, fate: Fate }
 pub data Scene { size: MapSize, start: Sofa, finish: Sofa, clues: List<Clue> }
 
+pub fn Scene.squares(self, fate: Fate) -> List<Square> {
+  @clues.filter(clue => clue.fate == fate).map(clue => clue.square)
+}
+
 // Where the sofa is after the first `count` swings of a route.
 pub fn Scene.sofa_after(self, route: [Swing], count: Int) -> Sofa {
   if 0 < count <= route.size { route[count - 1].after() } else { @start }

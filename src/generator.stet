@@ -1,0 +1,113 @@
+// Invents puzzles. It wanders a sofa through the streets, starts with a clue in every square, and
+// takes clues away for as long as the grade's look-ahead is still enough to find the route.
+import random { Rng }
+import ./puzzle { Puzzle }
+import ./reasoning { deduce }
+import ./scene { Clue, Fate, Scene, fate_of }
+import ./sofa { MapSize, Sofa, Square, Swing, all_squares }
+
+// The look-ahead is what defines a grade. The last three columns are minimums.
+pub table Grade | look_ahead: Int | size: MapSize | swings: Int | casualties: Int | survivors: Int {
+  easy          | 2               | 9             | 12          | 7               | 5
+  medium        | 4               | 11            | 18          | 9               | 7
+  hard          | 6               | 13            | 24          | 11              | 8
+  fiendish      | 8               | 13            | 28          | 12              | 8
+}
+
+// These keep the map readable, and the accident report on one page.
+pub const most_casualties = 14
+pub const most_clues = 24
+
+pub fn generate(grade: Grade, edit rng: Rng) -> Puzzle {
+  claim needs_look_ahead(result.scene, grade.look_ahead)
+
+  loop {
+    route = wander(grade, edit rng) else continue
+    scene = choose_clues(grade, route, edit rng) else continue
+    if not needs_look_ahead(scene, grade.look_ahead) { continue }
+    if not fits_the_page(scene) or not has_near_miss(scene, route) { continue }
+    if not casualties_matter(scene, route) { continue }
+    return Puzzle.verify(scene, route) else panic("reasoning only finds a route that's unique")
+  }
+}
+
+// Whether the hardest step in solving the scene looks exactly this far ahead.
+fn needs_look_ahead(scene: Scene, look_ahead: Int) -> Bool {
+  deduce(scene, look_ahead) is some(deduction) and deduction.look_ahead == look_ahead
+}
+
+fn fits_the_page(scene: Scene) -> Bool {
+  scene.clues.size <= most_clues and scene.squares(:fallen).size <= most_casualties
+}
+
+// The wedding cake needs somewhere to be miraculously intact.
+fn has_near_miss(scene: Scene, route: [Swing]) -> Bool {
+  scene.squares(:standing).any(square => route.any(swing => swing.just_misses(square)))
+}
+
+// If the survivors alone gave the route away, the puzzle would only be a maze.
+fn casualties_matter(scene: Scene, route: [Swing]) -> Bool {
+  maze = Scene { ..scene, clues: scene.clues.filter(clue => clue.fate == :standing) }
+  Puzzle.verify(maze, route) is none
+}
+
+// A random trip. Returns none if the sofa boxes itself in, or ends up touching where it began.
+fn wander(grade: Grade, edit rng: Rng) -> List<Swing>? {
+  start = random_start(grade.size, edit rng)
+  var route = List<Swing>(), visited: List<Sofa> = [start], sofa = start
+  for _ in 0..grade.swings + rng.below(5) {
+    open = sofa.swings(grade.size)
+      .filter(swing => not visited.any(earlier => earlier.lies_like(swing.after())))
+
+    // Circling a block uses up swings without getting anywhere, so favor fresh ground.
+    weights =
+      open.map(swing => if visited.any(earlier => earlier.covers(swing.to)) { 1.0 } else { 3.0 })
+    swing = open[try rng.weighted(weights)]
+    sofa = swing.after()
+    route.push(swing)
+    visited.push(sofa)
+  }
+
+  if start.covers(sofa.swinger) or start.covers(sofa.anchor) { return none }
+  route
+}
+
+// The sofa starts on one of the streets at the edge of the map.
+fn random_start(size: MapSize, edit rng: Rng) -> Sofa {
+  along = 2 * rng.below(size / 2)
+  edge = if rng.chance(0.5) { 0 } else { size - 1 }
+  sofa = if rng.chance(0.5) {
+    Sofa { swinger: Square { x: along, y: edge }, anchor: Square { x: along + 2, y: edge } }
+  } else {
+    Sofa { swinger: Square { x: edge, y: along }, anchor: Square { x: edge, y: along + 2 } }
+  }
+
+  if rng.chance(0.5) { sofa } else { sofa.reversed() }
+}
+
+// Returns none if even a clue in every square wouldn't be enough.
+fn choose_clues(grade: Grade, route: [Swing], edit rng: Rng) -> Scene? {
+  start = route[0].before()
+  finish = route[route.size - 1].after()
+  var squares =
+    all_squares(grade.size).filter(square => not start.covers(square) and not finish.covers(square))
+  rng.shuffle(edit squares)
+  clues = squares.map(square => Clue { square, fate: fate_of(square, route) })
+  var scene = Scene { size: grade.size, start, finish, clues }
+  _ = try deduce(scene, grade.look_ahead)
+
+  // Survivors go first, which leaves more of the work to the casualties.
+  thin_out(edit scene, :standing, grade.survivors, grade)
+  thin_out(edit scene, :fallen, grade.casualties, grade)
+  scene
+}
+
+// Removes the clues of one kind that aren't needed, but stops when only `keep` are left.
+fn thin_out(edit scene: Scene, fate: Fate, keep: Int, grade: Grade) {
+  for i in reverse 0..scene.clues.size {
+    if scene.clues[i].fate != fate { continue }
+    if scene.squares(fate).size <= keep { return }
+    clue = scene.clues.remove(i)
+    if deduce(scene, grade.look_ahead) is none { scene.clues.insert(i, clue) }
+  }
+}
