@@ -1,0 +1,81 @@
+// A puzzle with a thing in each clue's square, ready to be drawn and reported on.
+import random { Rng }
+import ./artwork { Lean }
+import ./furniture { Thing }
+import ./generator { Grade }
+import ./puzzle { Puzzle }
+import ./scene { Fate }
+import ./sofa { Square, Swing }
+
+pub data Exhibit { thing: Thing, square: Square, fate: Fate, lean: Lean }
+pub data Incident { grade: Grade, number: Int, puzzle: Puzzle, exhibits: List<Exhibit> }
+
+// The same grade and number always give the same incident.
+pub fn Incident.new(grade: Grade, number: Int) -> Incident {
+  var rng = random.stream(number, Int(grade))
+  puzzle = generator.generate(grade, edit rng)
+  exhibits = furnish(puzzle, edit rng)
+  Incident { grade, number, puzzle, exhibits }
+}
+
+// The melon stall and the policeman always fall, and the wedding cake always has the narrowest
+// escape. No thing appears twice, so the report can speak of each by name.
+fn furnish(puzzle: Puzzle, edit rng: Rng) -> List<Exhibit> {
+  fallen = puzzle.scene.squares(:fallen)
+  standing = puzzle.scene.squares(:standing)
+    .sorted_by(square => -puzzle.answer.count(swing => swing.just_misses(square)))
+  var extras = Thing.all.filter(thing => thing is not :melon_stall | :policeman | :wedding_cake)
+  rng.shuffle(edit extras)
+
+  var exhibits = List<Exhibit>()
+  for fate in Fate.all {
+    squares = if fate == :fallen { fallen } else { standing }
+    regulars: List<Thing> = if fate == :fallen {
+      [:melon_stall, :policeman]
+    } else {
+      [:wedding_cake]
+    }
+
+    for i, square in squares {
+      thing = regulars.get(i) else extras.pop() else panic("there are more things than clues")
+      exhibits.push(Exhibit {
+        thing,
+        square,
+        fate,
+        lean: if rng.chance(0.5) { :left } else { :right },
+      })
+    }
+  }
+
+  // In reading order, so that not even the order of the SVG's elements hints at the route.
+  exhibits.sorted_by(exhibit => (exhibit.square.y, exhibit.square.x))
+}
+
+// A swing's number counts from 1.
+pub data Casualty { exhibit: Exhibit, swing_number: Int }
+
+// What fell, in the order that it fell. A thing only falls the first time that it's hit.
+pub fn casualties(exhibits: [Exhibit], route: [Swing]) -> List<Casualty> {
+  var found = List<Casualty>()
+  for exhibit in exhibits {
+    if route.find_where(swing => swing.sweeps(exhibit.square)) is some(i) {
+      found.push(Casualty { exhibit, swing_number: i + 1 })
+    }
+  }
+
+  found.sorted_by(casualty => {
+    (
+      casualty.swing_number,
+      order_in_sweep(route[casualty.swing_number - 1], casualty.exhibit.square),
+    )
+  })
+}
+
+// The sofa reaches the squares in order of their angle from where it lay. Of two at the same angle,
+// its edge gets to the nearer one first.
+fn order_in_sweep(swing: Swing, square: Square) -> (F64, Int) {
+  across = (square.x - swing.anchor.x).abs()
+  down = (square.y - swing.anchor.y).abs()
+  (along, out) = if swing.from.y == swing.anchor.y { (across, down) } else { (down, across) }
+  (F64(out).atan2(F64(along)), along + out)
+}
