@@ -26,7 +26,7 @@ pub table Face | family: Literal                                    | weight: In
 }
 
 pub type Alignment = start | middle | end
-pub data Font { face: Face, size: F64, alignment: Alignment = :start }
+pub data Font { face: Face, size: F64, alignment: Alignment = :start, degrees: Int = 0 }
 
 pub type Shape =
   | fill(Figure)
@@ -118,7 +118,7 @@ fn Mark.element(self) -> Html {
     :fill(figure) => "<path d='{figure.path_data()}' fill='{color}'/>\n"
     :line(figure, width) => "<path d='{figure.path_data()}' fill='none' stroke='{color}' stroke-width='{width.to_fixed(2)}'/>\n"
     :dashes(figure, width) => "<path d='{figure.path_data()}' fill='none' stroke='{color}' stroke-width='{width.to_fixed(2)}' stroke-dasharray='{(2.6 * width).to_fixed(2)}'/>\n"
-    :words(text, at, font) => "<text x='{at.x.to_fixed(2)}' y='{at.y.to_fixed(2)}' font-family='{font.face.family}' font-weight='{font.face.weight}' font-size='{font.size.to_fixed(2)}' text-anchor='{font.alignment.name}' fill='{color}'>{text}</text>\n"
+    :words(text, at, font) => "<text transform='translate({at.x.to_fixed(2)} {at.y.to_fixed(2)}) rotate({font.degrees})' font-family='{font.face.family}' font-weight='{font.face.weight}' font-size='{font.size.to_fixed(2)}' text-anchor='{font.alignment.name}' fill='{color}'>{text}</text>\n"
   }
 }
 

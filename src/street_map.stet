@@ -1,0 +1,165 @@
+// Draws the street grid, with its things, its sofas and its riders.
+import ./artwork { Cell, draw_thing }
+import ./figure { Figure, Placement, Point, circle, point, polyline, rectangle }
+import ./incident { Exhibit }
+import ./press { Font, Ink, Page }
+import ./scene { Scene }
+import ./sofa { MapSize, Sofa, Square, all_squares, column_name }
+
+pub table Rider | title: Str  | initial: Str | ink: Ink {
+  pinkerton     | "Pinkerton" | "P"          | :pink
+  bluett        | "Bluett"    | "B"          | :blue
+}
+
+// Pinkerton swings first. Each swing takes a rider diagonally across a block, so the two keep to
+// alternate crossings, like bishops.
+pub fn rider_on(crossing: Square, start: Sofa) -> Rider {
+  distance = (crossing.x - start.swinger.x).abs() + (crossing.y - start.swinger.y).abs()
+  if distance % 4 == 0 { :pinkerton } else { :bluett }
+}
+
+// Where a map is on the page.
+pub data Grid { corner: Point, width: F64, size: MapSize }
+
+pub fn Grid.pitch(self) -> F64 { @width / F64(@size) }
+
+pub fn Grid.center(self, square: Square) -> Point {
+  @corner.plus(point(F64(square.x) + 0.5, F64(square.y) + 0.5).times(@pitch()))
+}
+
+pub fn Grid.cell(self, square: Square) -> Cell { Cell { center: @center(square), width: @pitch() } }
+
+pub fn draw_map(edit page: Page, grid: Grid, scene: Scene, exhibits: [Exhibit]) {
+  draw_streets(edit page, grid, square => {
+    not scene.start.covers(square)
+      and not scene.finish.covers(square)
+      and not exhibits.any(exhibit => exhibit.square == square)
+  })
+
+  draw_labels(edit page, grid)
+  for exhibit in exhibits {
+    draw_thing(
+      edit page,
+      exhibit.thing.drawing(),
+      exhibit.fate,
+      exhibit.lean,
+      grid.cell(exhibit.square),
+    )
+  }
+
+  draw_finish(edit page, grid, scene)
+  draw_start(edit page, grid, scene.start, "START")
+}
+
+const block =
+  Figure.parse("M16 6 L84 6 Q94 6 94 16 L94 84 Q94 94 84 94 L16 94 Q6 94 6 84 L6 16 Q6 6 16 6 Z")
+
+const lane_across = Figure.parse("M12 50 L28 50 M42 50 L58 50 M72 50 L88 50")
+const lane_down = Figure.parse("M50 12 L50 28 M50 42 L50 58 M50 72 L50 88")
+
+// Empty squares get road markings and nothing else, so that no scenery can be taken for a clue.
+pub fn draw_streets(edit page: Page, grid: Grid, is_empty: fn(Square) -> Bool) {
+  for square in all_squares(grid.size) {
+    placement = grid.cell(square).placement()
+    match (square.x % 2 == 0, square.y % 2 == 0) {
+      (false, false) => page.print(:blue, :fill(block.placed(placement)), 0.17)
+      _ if not is_empty(square) => {}
+      (true, true) =>
+        page.print(:blue, :fill(circle(grid.center(square), 0.05 * grid.pitch())), 0.7)
+      (true, false) => page.print(:pink, :line(lane_down.placed(placement), 0.4), 0.45)
+      (false, true) => page.print(:pink, :line(lane_across.placed(placement), 0.4), 0.45)
+    }
+  }
+
+  for i in 1..grid.size {
+    offset = F64(i) * grid.pitch()
+    for ends in [
+      [point(offset, 0.0), point(offset, grid.width)],
+      [point(0.0, offset), point(grid.width, offset)],
+    ] {
+      page.print(:blue, :line(polyline(ends.map(end => grid.corner.plus(end))), 0.18), 0.55)
+    }
+  }
+
+  page.print(:blue, :line(rectangle(grid.corner, grid.width, grid.width), 0.6))
+}
+
+fn draw_labels(edit page: Page, grid: Grid) {
+  font = Font { face: :bold, size: 3.0, alignment: :middle }
+  for i in 0..grid.size {
+    along = grid.center(Square { x: i, y: i })
+    page.write(column_name(i), point(along.x, grid.corner.y - 1.8), font)
+    page.write("{i + 1}", point(grid.corner.x - 3.4, along.y + 1.1), font)
+  }
+}
+
+// The sofa is seen from above. It's drawn lying from left to right, about the origin.
+const sofa_frame = Figure.parse("""
+  M-60 -36 L60 -36 Q76 -36 76 -20 L76 28 Q76 36 68 36 L-68 36 Q-76 36 -76 28 L-76 -20 Q-76 -36 -60 -36 Z
+  """)
+const sofa_seat = Figure.parse("R-56 -17 112 53")
+
+const sofa_seams =
+  Figure.parse("M-19 -17 L-19 -36 M19 -17 L19 -36 M-56 -17 L-70 -31 M56 -17 L70 -31")
+
+fn heading(sofa: Sofa) -> Int {
+  if sofa.swinger.y == sofa.anchor.y { 0 } else { -90 }
+}
+
+fn sofa_placement(grid: Grid, sofa: Sofa) -> Placement {
+  Placement {
+    to: grid.center(sofa.middle()),
+    scale: grid.pitch() / 100.0,
+    degrees: F64(heading(sofa)),
+  }
+}
+
+fn label_sofa(edit page: Page, grid: Grid, sofa: Sofa, label: Str) {
+  font = Font { face: :bold, size: 0.28 * grid.pitch(), alignment: :middle, degrees: heading(sofa) }
+  page.write(label, sofa_placement(grid, sofa).apply(point(0.0, 20.0)), font)
+}
+
+pub fn draw_start(edit page: Page, grid: Grid, sofa: Sofa, label: Str) {
+  placement = sofa_placement(grid, sofa)
+  page.cover(:pink, :fill(sofa_frame.placed(placement)))
+  page.cover(:pink, :fill(sofa_seat.placed(placement)), 0.3)
+  for figure in [sofa_frame, sofa_seat, sofa_seams] {
+    page.print(:blue, :line(figure.placed(placement), 0.028 * grid.pitch()))
+  }
+
+  label_sofa(edit page, grid, sofa, label)
+  draw_rider(edit page, :pinkerton, grid.cell(sofa.swinger))
+  draw_rider(edit page, :bluett, grid.cell(sofa.anchor))
+}
+
+// The finish is only an outline, with a wheel to show where each rider ended up.
+fn draw_finish(edit page: Page, grid: Grid, scene: Scene) {
+  placement = sofa_placement(grid, scene.finish)
+  page.clear(:fill(sofa_frame.placed(placement)))
+  page.print(:blue, :dashes(sofa_frame.placed(placement), 0.028 * grid.pitch()))
+  page.print(:blue, :line(sofa_seat.placed(placement), 0.015 * grid.pitch()))
+  label_sofa(edit page, grid, scene.finish, "END")
+  for square in [scene.finish.swinger, scene.finish.anchor] {
+    draw_wheel(edit page, rider_on(square, scene.start), grid.center(square), 0.24 * grid.pitch())
+  }
+}
+
+const rider_limbs =
+  Figure.parse("M50 52 L50 26 M27 21 L37 32 L50 29 L63 32 L73 21 M50 44 L62 46 L58 56")
+
+const rider_head = Figure.parse("O50 16 9 9")
+
+fn draw_rider(edit page: Page, rider: Rider, cell: Cell) {
+  placement = cell.placement()
+  page.cover(rider.ink, :line(rider_limbs.placed(placement), 0.07 * cell.width))
+  page.cover(rider.ink, :fill(rider_head.placed(placement)))
+  draw_wheel(edit page, rider, placement.apply(point(50.0, 72.0)), 0.19 * cell.width)
+}
+
+// The initial tells the riders apart on a page that's printed in gray.
+pub fn draw_wheel(edit page: Page, rider: Rider, hub: Point, radius: F64) {
+  page.clear(:fill(circle(hub, radius)))
+  page.print(rider.ink, :line(circle(hub, radius), 0.3 * radius))
+  font = Font { face: :bold, size: 1.35 * radius, alignment: :middle }
+  page.print(rider.ink, :words(rider.initial, hub.plus(point(0.0, 0.36 * font.size)), font))
+}
