@@ -94,13 +94,15 @@ fn draw_labels(edit page: Page, grid: Grid) {
 }
 
 // The sofa is seen from above. It's drawn lying from left to right, about the origin.
-const sofa_frame = Figure.parse("""
-  M-60 -36 L60 -36 Q76 -36 76 -20 L76 28 Q76 36 68 36 L-68 36 Q-76 36 -76 28 L-76 -20 Q-76 -36 -60 -36 Z
-  """)
-const sofa_seat = Figure.parse("R-56 -17 112 53")
+const sofa_frame = Figure.parse(
+  "M-52 -36 L52 -36 Q68 -36 68 -20 L68 28 Q68 36 60 36 L-60 36 Q-68 36 -68 28 L-68 -20 "
+    + "Q-68 -36 -52 -36 Z"
+)
+
+const sofa_seat = Figure.parse("R-51 -17 102 53")
 
 const sofa_seams =
-  Figure.parse("M-19 -17 L-19 -36 M19 -17 L19 -36 M-56 -17 L-70 -31 M56 -17 L70 -31")
+  Figure.parse("M-17 -17 L-17 -36 M17 -17 L17 -36 M-51 -17 L-63 -31 M51 -17 L63 -31")
 
 fn heading(sofa: Sofa) -> Int {
   if sofa.swinger.y == sofa.anchor.y { 0 } else { -90 }
@@ -151,6 +153,8 @@ const rider_head = Figure.parse("O50 16 9 9")
 
 fn draw_rider(edit page: Page, rider: Rider, cell: Cell) {
   placement = cell.placement()
+  page.clear(:line(rider_limbs.placed(placement), 0.15 * cell.width))
+  page.clear(:line(rider_head.placed(placement), 0.08 * cell.width))
   page.cover(rider.ink, :line(rider_limbs.placed(placement), 0.07 * cell.width))
   page.cover(rider.ink, :fill(rider_head.placed(placement)))
   draw_wheel(edit page, rider, placement.apply(point(50.0, 72.0)), 0.19 * cell.width)

@@ -1,0 +1,30 @@
+// These tests run the real main on a simulated machine.
+import server/scenarios { CommandResult, read_file, run_command }
+
+fn with_tool(scene: fn()) {
+  scenarios.run(main, autostart: false, files: [("taken", "")], scene)
+}
+
+test "writes the sheet for a case" with scenarios {
+  with_tool(() => {
+    expect run_command("--grade easy --case 7 --out sheets")
+      == CommandResult { stdout: "sheets/sofa-easy-7.svg\n" }
+    sheet = read_file("sheets/sofa-easy-7.svg") else panic("it was written")
+    expect sheet.starts_with("<svg ") and sheet.contains("Case 7")
+  })
+}
+
+test "a bad option exits with 2" with scenarios {
+  options = each("--grade impossible", "--case -1", "--case 1000000000000", "extra")
+  with_tool(() => {
+    result = run_command(options)
+    expect result.exit_code == 2 and result.stdout == ""
+  })
+}
+
+test "a folder that can't be made exits with 1" with scenarios {
+  with_tool(() => {
+    result = run_command("--grade easy --out taken")
+    expect result.exit_code == 1 and result.stdout == "" and result.stderr.starts_with("sofa: ")
+  })
+}

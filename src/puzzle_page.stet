@@ -1,0 +1,90 @@
+// The sheet that the solver gets. It's drawn without the answer, so it can't let any of it slip.
+import ./artwork { Cell, draw_thing }
+import ./figure { point }
+import ./furniture { Thing }
+import ./generator { Grade }
+import ./incident { Exhibit }
+import ./layout { draw_masthead, margin, text_width, write_paragraph }
+import ./press { Font, Page }
+import ./scene { Fate, Scene }
+import ./sofa { Square, Swing, all_squares }
+import ./street_map { Grid, draw_map, draw_start, draw_streets, rider_on }
+import ./tracks { draw_sweep, draw_track }
+
+const heading = "Which Way the Sofa Went"
+
+const story = "The sofa has arrived, and downtown would like an explanation. Two unicyclists, "
+  + "Pinkerton (P) and Bluett (B), carried it between them from START to END. Work out every swing, "
+  + "and pencil in both of their tracks."
+
+pub fn puzzle_page(grade: Grade, number: Int, scene: Scene, exhibits: [Exhibit]) -> Page {
+  var page = Page("{heading}: {grade.name} case {number}")
+  draw_masthead(edit page, heading, grade, number)
+  _ = write_paragraph(edit page, story, point(margin, 33.0), text_width, Font {
+    face: :plain,
+    size: 3.4,
+  })
+
+  draw_map(
+    edit page,
+    Grid { corner: point(22.0, 47.0), width: 166.0, size: scene.size },
+    scene,
+    exhibits,
+  )
+  draw_sample_swing(edit page)
+  write_rules(edit page, grade, scene)
+  draw_key(edit page)
+  page
+}
+
+fn rules(grade: Grade, scene: Scene) -> List<Text> {
+  last = rider_on(scene.finish.anchor, scene.start)
+  [
+    "They take turns. One wobbles in place while the other swings a quarter circle around them, "
+      + "either way, to another crossing. Pinkerton swung first, and {last.title} swung last.",
+    "A swing flattens all eight squares that the sofa passes over. Only the far crossing escapes.",
+    "The sofa hit everything fallen, at least once, and nothing that is still standing.",
+    "It never left the map, or came back to a position that it had been in. A rider may come back "
+      + "to a crossing.",
+    "Just one route fits. Work from both ends, and expect to look up to {grade.look_ahead} swings "
+      + "ahead to rule out a wrong turn.",
+  ]
+}
+
+fn write_rules(edit page: Page, grade: Grade, scene: Scene) {
+  var y = 222.0
+  for i, rule in rules(grade, scene) {
+    page.write("{i + 1}", point(60.0, y), Font { face: :bold, size: 3.2 })
+    y = write_paragraph(edit page, rule, point(64.0, y), 108.0, Font { face: :plain, size: 3.2 })
+      + 1.0
+  }
+}
+
+const caption = Font { face: :bold, size: 2.9, alignment: :middle }
+
+fn draw_sample_swing(edit page: Page) {
+  grid = Grid { corner: point(margin, 219.5), width: 39.0, size: 3 }
+  swing = Swing {
+    from: Square { x: 2, y: 2 },
+    anchor: Square { x: 0, y: 2 },
+    to: Square { x: 0, y: 0 },
+  }
+
+  draw_sweep(edit page, grid, swing)
+  draw_streets(edit page, grid, _ => false)
+  for square in all_squares(grid.size).filter(square => swing.just_misses(square)) {
+    draw_thing(edit page, Thing.wedding_cake.drawing(), :standing, :left, grid.cell(square))
+  }
+
+  draw_start(edit page, grid, swing.before(), "SOFA")
+  draw_track(edit page, grid, swing, :pinkerton)
+  page.write("One swing flattens the pink.", point(margin + 19.5, 263.0), caption)
+}
+
+fn draw_key(edit page: Page) {
+  for fate in Fate.all {
+    center = point(186.0, 227.0 + 23.0 * F64(Int(fate)))
+    draw_thing(edit page, Thing.hydrant.drawing(), fate, :right, Cell { center, width: 17.0 })
+    page.write(fate.name.upper_ascii(), center.plus(point(0.0, 11.5)), caption)
+  }
+}
