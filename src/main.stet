@@ -1,15 +1,17 @@
 import cli
 import io
 import random
+import ./answer_page { answer_page }
 import ./generator { Grade }
 import ./incident { Incident }
 import ./press { Page }
 import ./puzzle_page { puzzle_page }
+import ./report { Report }
 
 // This is as many digits as the masthead has room for.
 type CaseNumber = Int where 0 <= it <= 999_999_999_999
 
-// Writes a printable puzzle about two unicyclists and a sofa.
+// Writes a printable puzzle about two unicyclists and a sofa, and its answer page.
 data Options {
   grade: Grade = :medium,  // how far ahead the solver has to look
   case: CaseNumber?,       // which puzzle to make, instead of a random one
@@ -29,14 +31,16 @@ fn main() -> u8 {
 }
 
 fn write_case(folder: Path, incident: Incident) {
-  io.make_folders(folder)
-  name = "sofa-{incident.grade.name}-{incident.number}"
+  var rng = random.new(incident.number)
   sheet = puzzle_page(incident.grade, incident.number, incident.puzzle.scene, incident.exhibits)
-  save_page("{folder}/{name}.svg", sheet, incident.number)
+  answer = answer_page(incident, Report.on(incident, edit rng))
+  name = "sofa-{incident.grade.name}-{incident.number}"
+  io.make_folders(folder)
+  save_page("{folder}/{name}.svg", sheet, edit rng)
+  save_page("{folder}/{name}-answer.svg", answer, edit rng)
 }
 
-fn save_page(path: Path, page: Page, seed: Int) {
-  var grain = random.new(seed)
-  io.save(path, page.svg(edit grain))
+fn save_page(path: Path, page: Page, edit rng: random.Rng) {
+  io.save(path, page.svg(edit rng))
   Console.print("{path}")
 }

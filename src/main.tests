@@ -5,12 +5,15 @@ fn with_tool(scene: fn()) {
   scenarios.run(main, autostart: false, files: [("taken", "")], scene)
 }
 
-test "writes the sheet for a case" with scenarios {
+test "writes the sheet and the answer for a case" with scenarios {
   with_tool(() => {
     expect run_command("--grade easy --case 7 --out sheets")
-      == CommandResult { stdout: "sheets/sofa-easy-7.svg\n" }
+      == CommandResult { stdout: "sheets/sofa-easy-7.svg\nsheets/sofa-easy-7-answer.svg\n" }
     sheet = read_file("sheets/sofa-easy-7.svg") else panic("it was written")
     expect sheet.starts_with("<svg ") and sheet.contains("Case 7")
+    answer = read_file("sheets/sofa-easy-7-answer.svg") else panic("it was written")
+    expect answer.starts_with("<svg ") and answer.contains("Case 7")
+    expect answer.contains("Melon stall.") and not sheet.contains("Melon stall.")
   })
 }
 

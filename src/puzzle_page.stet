@@ -8,7 +8,7 @@ import ./layout { draw_masthead, margin, text_width, write_paragraph }
 import ./press { Font, Page }
 import ./scene { Fate, Scene }
 import ./sofa { Square, Swing, all_squares }
-import ./street_map { Grid, draw_map, draw_start, draw_streets, rider_on }
+import ./street_map { Grid, draw_map, draw_rider, draw_riders, draw_sofa, draw_streets, rider_on }
 import ./tracks { draw_sweep, draw_track }
 
 const heading = "Which Way the Sofa Went"
@@ -25,12 +25,9 @@ pub fn puzzle_page(grade: Grade, number: Int, scene: Scene, exhibits: [Exhibit])
     size: 3.4,
   })
 
-  draw_map(
-    edit page,
-    Grid { corner: point(22.0, 47.0), width: 166.0, size: scene.size },
-    scene,
-    exhibits,
-  )
+  grid = Grid { corner: point(22.0, 47.0), width: 166.0, size: scene.size }
+  draw_map(edit page, grid, scene, exhibits)
+  draw_riders(edit page, grid, scene)
   draw_sample_swing(edit page)
   write_rules(edit page, grade, scene)
   draw_key(edit page)
@@ -76,8 +73,10 @@ fn draw_sample_swing(edit page: Page) {
     draw_thing(edit page, Thing.wedding_cake.drawing(), :standing, :left, grid.cell(square))
   }
 
-  draw_start(edit page, grid, swing.before(), "SOFA")
+  draw_sofa(edit page, grid, swing.before(), "SOFA")
   draw_track(edit page, grid, swing, :pinkerton)
+  draw_rider(edit page, :pinkerton, grid.cell(swing.from))
+  draw_rider(edit page, :bluett, grid.cell(swing.anchor))
   page.write("One swing flattens the pink.", point(margin + 19.5, 263.0), caption)
 }
 

@@ -47,8 +47,19 @@ pub fn draw_map(edit page: Page, grid: Grid, scene: Scene, exhibits: [Exhibit]) 
     )
   }
 
-  draw_finish(edit page, grid, scene)
-  draw_start(edit page, grid, scene.start, "START")
+  draw_finish(edit page, grid, scene.finish)
+  draw_sofa(edit page, grid, scene.start, "START")
+}
+
+// The riders stand at the start, and a wheel shows where each of them ended up.
+pub fn draw_riders(edit page: Page, grid: Grid, scene: Scene) {
+  for square in [scene.start.swinger, scene.start.anchor] {
+    draw_rider(edit page, rider_on(square, scene.start), grid.cell(square))
+  }
+
+  for square in [scene.finish.swinger, scene.finish.anchor] {
+    draw_wheel(edit page, rider_on(square, scene.start), grid.center(square), 0.24 * grid.pitch())
+  }
 }
 
 const block =
@@ -121,7 +132,7 @@ fn label_sofa(edit page: Page, grid: Grid, sofa: Sofa, label: Str) {
   page.write(label, sofa_placement(grid, sofa).apply(point(0.0, 20.0)), font)
 }
 
-pub fn draw_start(edit page: Page, grid: Grid, sofa: Sofa, label: Str) {
+pub fn draw_sofa(edit page: Page, grid: Grid, sofa: Sofa, label: Str) {
   placement = sofa_placement(grid, sofa)
   page.cover(:pink, :fill(sofa_frame.placed(placement)))
   page.cover(:pink, :fill(sofa_seat.placed(placement)), 0.3)
@@ -130,20 +141,14 @@ pub fn draw_start(edit page: Page, grid: Grid, sofa: Sofa, label: Str) {
   }
 
   label_sofa(edit page, grid, sofa, label)
-  draw_rider(edit page, :pinkerton, grid.cell(sofa.swinger))
-  draw_rider(edit page, :bluett, grid.cell(sofa.anchor))
 }
 
-// The finish is only an outline, with a wheel to show where each rider ended up.
-fn draw_finish(edit page: Page, grid: Grid, scene: Scene) {
-  placement = sofa_placement(grid, scene.finish)
+fn draw_finish(edit page: Page, grid: Grid, sofa: Sofa) {
+  placement = sofa_placement(grid, sofa)
   page.clear(:fill(sofa_frame.placed(placement)))
   page.print(:blue, :dashes(sofa_frame.placed(placement), 0.028 * grid.pitch()))
   page.print(:blue, :line(sofa_seat.placed(placement), 0.015 * grid.pitch()))
-  label_sofa(edit page, grid, scene.finish, "END")
-  for square in [scene.finish.swinger, scene.finish.anchor] {
-    draw_wheel(edit page, rider_on(square, scene.start), grid.center(square), 0.24 * grid.pitch())
-  }
+  label_sofa(edit page, grid, sofa, "END")
 }
 
 const rider_limbs =
@@ -151,7 +156,7 @@ const rider_limbs =
 
 const rider_head = Figure.parse("O50 16 9 9")
 
-fn draw_rider(edit page: Page, rider: Rider, cell: Cell) {
+pub fn draw_rider(edit page: Page, rider: Rider, cell: Cell) {
   placement = cell.placement()
   page.clear(:line(rider_limbs.placed(placement), 0.15 * cell.width))
   page.clear(:line(rider_head.placed(placement), 0.08 * cell.width))
@@ -161,7 +166,7 @@ fn draw_rider(edit page: Page, rider: Rider, cell: Cell) {
 }
 
 // The initial tells the riders apart on a page that's printed in gray.
-pub fn draw_wheel(edit page: Page, rider: Rider, hub: Point, radius: F64) {
+fn draw_wheel(edit page: Page, rider: Rider, hub: Point, radius: F64) {
   page.clear(:fill(circle(hub, radius)))
   page.print(rider.ink, :line(circle(hub, radius), 0.3 * radius))
   font = Font { face: :bold, size: 1.35 * radius, alignment: :middle }

@@ -1,8 +1,8 @@
 // Draws swings on a map.
-import ./figure { Point, point, polygon, quarter_circle, rectangle }
-import ./press { Page }
-import ./sofa { Swing, all_squares }
-import ./street_map { Grid, Rider }
+import ./figure { Figure, Point, circle, point, polygon, quarter_circle, rectangle }
+import ./press { Font, Page }
+import ./sofa { Sofa, Swing, all_squares }
+import ./street_map { Grid, Rider, rider_on }
 
 // Tints the squares that the swing flattens.
 pub fn draw_sweep(edit page: Page, grid: Grid, swing: Swing) {
@@ -12,16 +12,38 @@ pub fn draw_sweep(edit page: Page, grid: Grid, swing: Swing) {
   }
 }
 
+// Both riders' tracks, with the swings numbered from 1.
+pub fn draw_route(edit page: Page, grid: Grid, start: Sofa, route: [Swing]) {
+  // A bare margin keeps a track clear of whatever it runs over.
+  for swing in route { page.clear(:line(arc(grid, swing), 0.15 * grid.pitch())) }
+  for swing in route {
+    draw_track(edit page, grid, swing, rider_on(swing.from, start))
+  }
+
+  for i, swing in route {
+    ink = rider_on(swing.from, start).ink
+    page.cover(ink, :fill(circle(grid.center(swing.to), 0.1 * grid.pitch())))
+
+    middle = on_arc(grid, swing, 45.0)
+    font = Font { face: :bold, size: 0.28 * grid.pitch(), alignment: :middle }
+    page.cover(ink, :fill(circle(middle, 0.22 * grid.pitch())))
+    page.print(ink, :words("{i + 1}", middle.plus(point(0.0, 0.36 * font.size)), font), 0.0)
+  }
+}
+
 // The wheel's path, with an arrowhead, in the rider's own ink.
 pub fn draw_track(edit page: Page, grid: Grid, swing: Swing, rider: Rider) {
-  arc = quarter_circle(grid.center(swing.anchor), grid.center(swing.from), grid.center(swing.to))
-  page.cover(rider.ink, :line(arc, 0.085 * grid.pitch()))
+  page.cover(rider.ink, :line(arc(grid, swing), 0.085 * grid.pitch()))
   arrowhead = polygon([
     on_arc(grid, swing, 78.0),
     on_arc(grid, swing, 68.0, reach: 1.075),
     on_arc(grid, swing, 68.0, reach: 0.925),
   ])
   page.cover(rider.ink, :fill(arrowhead))
+}
+
+fn arc(grid: Grid, swing: Swing) -> Figure {
+  quarter_circle(grid.center(swing.anchor), grid.center(swing.from), grid.center(swing.to))
 }
 
 // Where the swinging rider is after this many degrees. `reach` is a share of the sofa's length.
