@@ -4,7 +4,7 @@ import random { Rng }
 import ./puzzle { Puzzle }
 import ./reasoning { deduce }
 import ./scene { Clue, Fate, Scene, fate_of }
-import ./sofa { MapSize, Sofa, Square, Swing, all_squares }
+import ./sofa { Coordinate, MapSize, Sofa, Square, Swing, all_squares }
 
 // The look-ahead is what defines a grade. The last three columns are minimums.
 pub table Grade | look_ahead: Int | size: MapSize | swings: Int | casualties: Int | survivors: Int {
@@ -51,7 +51,8 @@ fn casualties_matter(scene: Scene, route: [Swing]) -> Bool {
   Puzzle.verify(maze, route) is none
 }
 
-// A random trip. Returns none if the sofa boxes itself in, or ends up touching where it began.
+// A random trip. Returns none if the sofa boxes itself in, ends up touching where it began, or
+// keeps to one part of town.
 fn wander(grade: Grade, edit rng: Rng) -> List<Swing>? {
   start = random_start(grade.size, edit rng)
   var route = List<Swing>(), visited: List<Sofa> = [start], sofa = start
@@ -69,7 +70,20 @@ fn wander(grade: Grade, edit rng: Rng) -> List<Swing>? {
   }
 
   if start.covers(sofa.swinger) or start.covers(sofa.anchor) { return none }
+  if not tours_the_map(route, grade.size) { return none }
   route
+}
+
+// Whether the trip goes from one side of the map to the other, both across and down, give or take
+// one block.
+fn tours_the_map(route: [Swing], size: MapSize) -> Bool {
+  spread(route.map(swing => swing.to.x)) + spread(route.map(swing => swing.to.y))
+    >= 2 * (size - 1) - 2
+}
+
+fn spread(coordinates: [Coordinate]) -> Int {
+  sorted = coordinates.sorted()
+  sorted[sorted.size - 1] - sorted[0]
 }
 
 // The sofa starts on one of the streets at the edge of the map.
@@ -92,7 +106,11 @@ fn choose_clues(grade: Grade, route: [Swing], edit rng: Rng) -> Scene? {
   var squares =
     all_squares(grade.size).filter(square => not start.covers(square) and not finish.covers(square))
   rng.shuffle(edit squares)
-  clues = squares.map(square => Clue { square, fate: fate_of(square, route) })
+  clues = Fate.all.flat_map(fate => {
+    most_scattered_first(squares.filter(square => fate_of(square, route) == fate))
+      .map(square => Clue { square, fate })
+  })
+
   var scene = Scene { size: grade.size, start, finish, clues }
   _ = try deduce(scene, grade.look_ahead)
 
@@ -102,7 +120,22 @@ fn choose_clues(grade: Grade, route: [Swing], edit rng: Rng) -> Scene? {
   scene
 }
 
-// Removes the clues of one kind that aren't needed, but stops when only `keep` are left.
+// Orders the squares so that each is as far as can be from those before it.
+fn most_scattered_first(squares: [Square]) -> List<Square> {
+  var ordered = List<Square>(), waiting = squares.map(square => (square, Int.max_value()))
+  while waiting.find_max_by(((_, gap)) => gap) is some(i) {
+    (next, _) = waiting.remove(i)
+    ordered.push(next)
+    for edit other in waiting {
+      other.1 = min(other.1, (other.0.x - next.x).pow(2) + (other.0.y - next.y).pow(2))
+    }
+  }
+
+  ordered
+}
+
+// Removes the clues of one kind that aren't needed, but stops when only `keep` are left. It starts
+// from the end of the list, so the clues that are left don't huddle together.
 fn thin_out(edit scene: Scene, fate: Fate, keep: Int, grade: Grade) {
   for i in reverse 0..scene.clues.size {
     if scene.clues[i].fate != fate { continue }

@@ -1,4 +1,5 @@
 import random
+import ./sketches
 
 fn generated(grade: Grade, seed: Int) -> Puzzle {
   var rng = random.new(seed)
@@ -25,4 +26,14 @@ test "each clue has a square of its own, clear of the start and the finish" (see
 test "a seed always gives the same puzzle, and another seed gives another" {
   expect generated(:easy, 7).scene == generated(:easy, 7).scene
   expect generated(:easy, 7).scene != generated(:easy, 8).scene
+}
+
+test "scattering takes the far corners before their neighbors" {
+  squares = "A1 B1 I9 H9 A9 E5".words().map(name => sketches.square(name))
+  expect most_scattered_first(squares).map(square => square.name()).join(" ") == "A1 I9 A9 E5 B1 H9"
+}
+
+test "a trip has to get around the map" {
+  diagonal = sketches.route("A1 C1 C3 E3 E5 G5 G7")
+  expect tours_the_map(diagonal, 5) and not tours_the_map(diagonal, 9)
 }

@@ -21,7 +21,8 @@ pub fn Incident.new(grade: Grade, number: Int) -> Incident {
 // The melon stall and the policeman always fall, and the wedding cake always has the narrowest
 // escape. No thing appears twice, so the report can speak of each by name.
 fn furnish(puzzle: Puzzle, edit rng: Rng) -> List<Exhibit> {
-  fallen = puzzle.scene.squares(:fallen)
+  var fallen = puzzle.scene.squares(:fallen)
+  rng.shuffle(edit fallen)
   standing = puzzle.scene.squares(:standing)
     .sorted_by(square => -puzzle.answer.count(swing => swing.just_misses(square)))
   var extras = Thing.all.filter(thing => thing is not :melon_stall | :policeman | :wedding_cake)
