@@ -1,4 +1,5 @@
 import random
+import ./plain_reasoning
 import ./sketches
 
 fn generated(grade: Grade, seed: Int) -> Puzzle {
@@ -36,4 +37,12 @@ test "scattering takes the far corners before their neighbors" {
 test "a trip has to get around the map" {
   diagonal = sketches.route("A1 C1 C3 E3 E5 G5 G7")
   expect tours_the_map(diagonal, 5) and not tours_the_map(diagonal, 9)
+}
+
+test "a plain model of reasoning needs exactly the grade's look-ahead too" {
+  set_time_limit(120s)
+  grade = each(Grade.all)
+  scene = generated(grade, each(1..4)).scene
+  expect plain_reasoning.is_solvable(scene, grade.look_ahead)
+  expect not plain_reasoning.is_solvable(scene, grade.look_ahead - 1)
 }

@@ -1,4 +1,5 @@
 import random
+import ./plain_reasoning
 import ./puzzle { Puzzle }
 import ./scene { Clue, fate_of }
 import ./sketches { route, scene_of }
@@ -65,4 +66,11 @@ test "the look-ahead is the least that will do" (seed: u32) {
   deduction = deduce(scene, 40) else return
   expect deduce(scene, deduction.look_ahead) == deduction
   expect deduce(scene, deduction.look_ahead - 1) is none
+}
+
+test "a plain model solves the same scenes with the same look" (seed: u32) {
+  (scene, _) = random_case(seed)
+  for look in 1..=4 {
+    expect (deduce(scene, look) is not none) == plain_reasoning.is_solvable(scene, look)
+  }
 }

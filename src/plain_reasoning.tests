@@ -1,0 +1,87 @@
+// A slow model of the look-ahead, with no tables and nothing to undo. A half of the route is the
+// list of positions from one end, and the half from the finish runs backward in time.
+import ./scene { Scene }
+import ./sofa { Sofa, Square, Swing }
+
+type Half = List<Sofa>
+
+fn tip(half: Half) -> Sofa { half[half.size - 1] }
+
+// The swings from here that spare what's standing, and end on fresh ground or at the goal.
+fn options(scene: Scene, from: Sofa, goal: Sofa, taken: [Sofa]) -> List<Swing> {
+  from.swings(scene.size).filter(swing => is_open(scene, swing, goal, taken))
+}
+
+fn is_open(scene: Scene, swing: Swing, goal: Sofa, taken: [Sofa]) -> Bool {
+  not scene.squares(:standing).any(square => swing.sweeps(square))
+    and (swing.after().lies_like(goal) or not taken.any(sofa => sofa.lies_like(swing.after())))
+}
+
+fn goes_on(scene: Scene, from: Sofa, goal: Sofa, taken: List<Sofa>, look: Int) -> Bool {
+  look == 0 or from.lies_like(goal) or options(scene, from, goal, taken).any(swing => {
+    goes_on(scene, swing.after(), goal, taken + [swing.after()], look - 1)
+  })
+}
+
+// The swings that hit the square, in the direction of time that this half is traveling in.
+fn swings_over(scene: Scene, square: Square, half: Half) -> List<Swing> {
+  var seen: List<Sofa> = [half[0]], swings = List<Swing>(), next = 0
+  while next < seen.size {
+    for swing in seen[next].swings(scene.size) {
+      seen.push_unique(swing.after())
+      if swing.sweeps(square) { swings.push(swing) }
+    }
+
+    next += 1
+  }
+
+  swings
+}
+
+fn is_hit(square: Square, half: Half) -> Bool {
+  for i in 1..half.size {
+    swing = Swing { from: half[i - 1].swinger, anchor: half[i].swinger, to: half[i].anchor }
+    if swing.sweeps(square) { return true }
+  }
+
+  false
+}
+
+fn looks_fine(scene: Scene, near: Half, far: Half, look: Int) -> Bool {
+  unexplained = scene.squares(:fallen).filter(at => not is_hit(at, near) and not is_hit(at, far))
+  if tip(near).lies_like(tip(far)) { return unexplained.is_empty() }
+  if look == 0 { return true }
+
+  taken = near + far
+  goes_on(scene, tip(far), tip(near), taken, look)
+    and unexplained.all(square => swings_over(scene, square, near).any(swing => {
+      with_swing = taken + [swing.before(), swing.after()]
+      is_open(scene, swing, tip(far), taken)
+        and is_open(scene, swing.reversed(), tip(near), taken)
+        and goes_on(scene, swing.after(), tip(far), with_swing, look - 1)
+        and goes_on(scene, swing.reversed().after(), tip(near), with_swing, look - 1)
+    }))
+    and not plausible(scene, near, far, look).is_empty()
+}
+
+fn plausible(scene: Scene, near: Half, far: Half, look: Int) -> List<Swing> {
+  options(scene, tip(near), tip(far), near + far)
+    .filter(swing => looks_fine(scene, near + [swing.after()], far, look - 1))
+}
+
+// Whether the two ends can be joined by someone who always looks this many swings ahead.
+pub fn is_solvable(scene: Scene, look: Int) -> Bool {
+  var near: Half = [scene.start], far: Half = [scene.finish.reversed()], stuck_ends = 0
+  while not tip(near).lies_like(tip(far)) {
+    if plausible(scene, near, far, look) is [swing] {
+      near.push(swing.after())
+      stuck_ends = 0
+    } else {
+      stuck_ends += 1
+      if stuck_ends == 2 { return false }
+      swap(edit near, edit far)
+    }
+  }
+
+  true
+}
