@@ -66,8 +66,7 @@ pub fn Page.svg(self, edit rng: Rng) -> Text {
   slip = misalignment(edit rng)
   pink_grain = specks(edit rng)
   blue_grain = specks(edit rng)
-  document: Html = """
-    <svg xmlns="http://www.w3.org/2000/svg" width="{page_width}mm" height="{page_height}mm" viewBox="0 0 {page_width} {page_height}" stroke-linecap="round" stroke-linejoin="round">
+  content: Html = """
     <title>{@title}</title>
     <defs>
     <pattern id="pink-grain" width="{grain_tile}" height="{grain_tile}" patternUnits="userSpaceOnUse" patternTransform="rotate(15)">{pink_grain}</pattern>
@@ -80,10 +79,18 @@ pub fn Page.svg(self, edit rng: Rng) -> Text {
     <g id="blue" style="mix-blend-mode:multiply">
     {@plate(:blue)}<rect width="100%" height="100%" fill="url(#blue-grain)"/>
     </g>
-    </svg>
-
     """
-  document.xml()
+  "{svg_opening()}\n{content.xml()}\n</svg>\n"
+}
+
+// With a browser's usual margins, the foot of the page would spill onto a second sheet. Html has no
+// way to put a style in an SVG, so this part, which holds only constants, is plain text.
+fn svg_opening() -> Text {
+  """
+    <svg xmlns="http://www.w3.org/2000/svg" width="{page_width}mm" height="{page_height}mm"
+    viewBox="0 0 {page_width} {page_height}" stroke-linecap="round" stroke-linejoin="round">
+    <style>@page \{ margin: 0 }</style>
+    """
 }
 
 fn misalignment(edit rng: Rng) -> Point {

@@ -30,3 +30,5 @@ test "the plates are always out of register, but only slightly" (seed: u32) {
   slip = misalignment(edit rng)
   expect 0.2 < slip.x.hypot(slip.y) <= max_misalignment
 }
+
+expect printed(Page("")).contains("@page \{ margin: 0 }")
