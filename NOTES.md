@@ -19,3 +19,18 @@
 5. The answer page belongs to my puzzle. Each rider's track is in one ink, and the report lists every
    casualty once, in the order that they fell.
 6. The puzzle page doesn't give the answer away.
+
+## Other rules
+- Pinkerton, in pink, always swings first. Bluett is in blue.
+- The sofa starts on a street at the edge of the map, and doesn't finish touching where it started.
+- A square holds at most one thing, and there's none under the sofa's start or finish. No kind of
+  thing appears twice on a map.
+- A fallen thing lies on a pink burst, and a standing one is upright on a line. Empty squares have
+  only road markings.
+- The melon stall and the policeman always fall. The wedding cake always stands on a crossing that a
+  swing just missed, which a regular solver may come to use as a hint.
+- The standing things alone never settle the route. Some clues may be redundant.
+- A map has at most 24 things, of which at most 14 have fallen.
+- A casualty is reported at the first swing that hits it, against the rider who was swinging. Within
+  a swing, casualties are in the order that the sofa comes round to the middles of their squares.
+- A case number is from 0 to 999,999,999,999, and a random one is below a million.
