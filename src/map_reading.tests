@@ -2,6 +2,7 @@
 // nothing of where the drawing code meant to put things.
 import ./figure { Bounds, Figure, Point, point }
 import ./press { Ink, Mark, Page }
+import ./scene { Fate }
 
 // `at` is halfway up the letters. White lettering has no coverage.
 pub data Lettering { text: Text, at: Point, ink: Ink, is_white: Bool }
@@ -122,4 +123,32 @@ pub fn Arrowhead.follows(self, track: Track, anchor: Point) -> Bool {
     (distance(p, anchor) - radius).abs() < 0.01 * radius
       and distance(p, track.middle) < distance(track.to, track.middle)
   }) and distance(@tip, track.to) < distance(@base, track.to)
+}
+
+pub data Sighting { fate: Fate, at: Point }
+
+// The things on a page, in the order that they're printed. A fallen one lies on a pink burst, and a
+// standing one is on a level line of ground, whose length is in proportion to its thickness.
+pub fn sightings(page: Page) -> List<Sighting> {
+  page.marks.filter(mark => mark.coverage > 0.0).filter_map(mark => match mark.shape {
+    :fill(figure) if mark.ink == :pink and outline(figure) == "M{"L".repeat(23)}Z" => Sighting {
+      fate: :fallen,
+      at: bounds_of(figure).center(),
+    }
+    :line(figure, width)
+      if outline(figure) == "ML"
+        and (bounds_of(figure).extent().x / width - 72.0 / 2.8).abs() < 0.001 => Sighting {
+          fate: :standing,
+          at: bounds_of(figure).center(),
+        }
+    else => none
+  })
+}
+
+// The words that are inked on the map, in order of their squares, as in "A1 pink P".
+pub fn PrintedMap.words(self, page: Page) -> List<Text> {
+  lettering(page)
+    .filter(word => @holds(word.at) and not word.is_white)
+    .map(word => "{@name_at(word.at)} {word.ink.name} {word.text}")
+    .sorted()
 }

@@ -1,12 +1,65 @@
 import ./incident { Incident }
+import ./map_reading { areas, arrowheads, bounds_of, distance, lettering, maps_on, sightings }
 import ./proofreading { overflowing, wording }
+
+fn sheet_for(incident: Incident) -> Page {
+  puzzle_page(incident.grade, incident.number, incident.puzzle.scene, incident.exhibits)
+}
 
 test "the sheet gives its grade's look-ahead and who swung last, and fits the paper" {
   grade = each(Grade.all)
   incident = Incident(grade, each(1, 2, 999_999_999_999))
-  page = puzzle_page(grade, incident.number, incident.puzzle.scene, incident.exhibits)
+  page = sheet_for(incident)
   last = if incident.puzzle.answer.size % 2 == 1 { "Pinkerton" } else { "Bluett" }
   expect wording(page).contains("Pinkerton swung first, and {last} swung last.")
   expect wording(page).contains("look up to {grade.look_ahead} swings ahead")
   expect overflowing(page) == []
+}
+
+// The proof that there's one route is about scene.obeys_the_rules. If these words have to change,
+// check that they still say the same as it does.
+test "the sheet prints each rule that the route has to obey" {
+  rule = each(
+    "carried it between them from START to END.",
+    "1 They take turns. One wobbles in place while the other swings a quarter circle around them, "
+      + "either way, to another crossing.",
+    "2 A swing flattens all eight squares that the sofa passes over. Only the far crossing escapes.",
+    "3 The sofa hit everything fallen, at least once, and nothing that is still standing.",
+    "4 It never left the map, or came back to a position that it had been in. A rider may come "
+      + "back to a crossing.",
+  )
+
+  expect wording(sheet_for(Incident(:easy, 1))).contains(rule)
+}
+
+test "the key shows a burst over FALLEN, and a line of ground over STANDING" {
+  (label, fate) = each(("FALLEN", Fate.fallen), ("STANDING", Fate.standing))
+  page = sheet_for(Incident(:easy, 1))
+  [word] = lettering(page).filter(word => word.text == label) else panic("it's in the key once")
+  above =
+    sightings(page).filter(thing => thing.at.y < word.at.y and distance(thing.at, word.at) < 15.0)
+  expect above.map(thing => thing.fate) == [fate]
+}
+
+test "the sample swing tints what the sofa passes over, and spares the cake" {
+  page = sheet_for(Incident(:easy, 1))
+  [_, sample] = maps_on(page) else panic("the sample is below the map")
+  expect sample.size == 3
+  tinted = areas(page, :pink, "MLLLZ")
+    .map(area => bounds_of(area))
+    .filter(area => sample.holds(area.center()))
+    .filter(area => distance(area.extent(), point(sample.pitch(), sample.pitch())) < 0.01)
+    .map(area => sample.cell_at(area.center()))
+  expect tinted.sorted() == [(0, 0), (0, 1), (0, 2), (1, 0), (1, 1), (1, 2), (2, 1), (2, 2)]
+
+  things = sightings(page).filter(thing => sample.holds(thing.at))
+  expect things.map(thing => (sample.cell_at(thing.at), thing.fate)) == [((2, 0), Fate.standing)]
+  words = lettering(page).filter(word => sample.holds(word.at)).sorted_by(word => word.at.x)
+  expect words.map(word => (sample.cell_at(word.at), word.text))
+    == [((0, 2), "B"), ((1, 2), "SOFA"), ((2, 2), "P")]
+
+  // P goes around B, and up.
+  [track] = sample.tracks(page, :pink) else panic("there's one swing")
+  expect sample.cell_at(track.from) == (2, 2) and sample.cell_at(track.to) == (0, 0)
+  expect arrowheads(page, :pink).any(arrowhead => arrowhead.follows(track, sample.center(0, 2)))
 }

@@ -1,4 +1,11 @@
+import random
+import ./answer_page { answer_page }
+import ./generator { Grade }
 import ./incident { Incident }
+import ./map_reading { areas, bounds_of, maps_on, sightings }
+import ./proofreading { wording }
+import ./puzzle_page { puzzle_page }
+import ./report { Report }
 
 test "the riders are told apart by their crossings, and take turns from Pinkerton on" (
   number: u32,
@@ -35,4 +42,73 @@ test "each fallen thing has a burst in its own square, and nothing else has one"
   }
 
   expect bursts.sorted() == incident.puzzle.scene.squares(:fallen).map(at => at.name()).sorted()
+}
+
+// The sheet and the answer page.
+fn both_pages(incident: Incident) -> List<Page> {
+  var rng = random.new(incident.number)
+  [
+    puzzle_page(incident.grade, incident.number, incident.puzzle.scene, incident.exhibits),
+    answer_page(incident, Report.on(incident, edit rng)),
+  ]
+}
+
+test "both pages show each clue in the square that their labels name" {
+  incident = Incident(each(Grade.all), each(1, 2))
+  clues = incident.puzzle.scene.clues.map(clue => "{clue.square.name()} {clue.fate}")
+  for page in both_pages(incident) {
+    map = maps_on(page)[0]
+    shown = sightings(page).filter(thing => map.holds(thing.at))
+    expect shown.map(thing => "{map.name_at(thing.at)} {thing.fate}").sorted() == clues.sorted()
+  }
+}
+
+test "both pages draw the thing that the report will name, in its own square" {
+  incident = Incident(each(Grade.all), 1)
+  for page in both_pages(incident) {
+    map = maps_on(page)[0]
+    for exhibit in incident.exhibits {
+      var alone = Page("")
+      cell = Cell { center: map.find(exhibit.square.name()), width: map.pitch() }
+      draw_thing(edit alone, exhibit.thing.drawing(), exhibit.fate, exhibit.lean, cell)
+      expect Set.of(pen_strokes(page)).has_all(Set.of(pen_strokes(alone)))
+    }
+  }
+}
+
+fn pen_strokes(page: Page) -> List<Text> {
+  page.marks.filter_map(mark => {
+    if mark.shape is :line(figure, _) { figure.path_data() } else { none }
+  })
+}
+
+test "both pages show where the sofa and each rider began and ended, and no other words" {
+  incident = Incident(each(Grade.all), each(1, 2, 3))
+  route = incident.puzzle.answer
+  (first, last) = (route[0], route[route.size - 1])
+  (pink_end, blue_end) = if route.size % 2 == 1 {
+    (last.to, last.anchor)
+  } else {
+    (last.anchor, last.to)
+  }
+
+  expected: List<Text> = [
+    "{first.from.name()} pink P",
+    "{first.before().middle().name()} blue START",
+    "{first.anchor.name()} blue B",
+    "{pink_end.name()} pink P",
+    "{last.after().middle().name()} blue END",
+    "{blue_end.name()} blue B",
+  ]
+
+  for page in both_pages(incident) { expect maps_on(page)[0].words(page) == expected.sorted() }
+}
+
+test "both pages carry the case's number and its grade, in words and in pips" {
+  (grade, name, pips) =
+    each((Grade.easy, "EASY", 1), (Grade.medium, "MEDIUM", 2), (Grade.fiendish, "FIENDISH", 4))
+  for page in both_pages(Incident(grade, 31)) {
+    expect wording(page).contains(" {name} Case 31 ")
+    expect areas(page, :blue, "MCCCCZ").count(pip => bounds_of(pip).high.y < 26.0) == pips
+  }
 }
