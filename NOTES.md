@@ -6,6 +6,9 @@
   any part of. That's a block and the ring of squares around it, except for the far crossing.
 - **Is the solver told where the trip began and ended?** Here, yes, and who swung first and last.
   The number of swings isn't given, and the route is unique without it.
+- **May the wedding cake be a hint?** The spec calls it miraculously intact, so it's put where the
+  sofa just missed, which takes the answer. That tells a regular solver that some swing crossed one
+  of the blocks beside it. Placing it at random would end that, and the miracle with it.
 - **What is "an earlier position"?** The same three squares, whichever way round. The riders may
   revisit a crossing, and the sofa may sweep a square again.
 
@@ -28,7 +31,9 @@
 - A fallen thing lies on a pink burst, and a standing one is upright on a line. Empty squares have
   only road markings.
 - The melon stall and the policeman always fall. The wedding cake always stands on a crossing that a
-  swing just missed, which a regular solver may come to use as a hint.
+  swing just missed, and no standing thing was just missed more often. Which square every other
+  thing gets, and which way it falls, is left to chance.
+- The things are written into the sheet's SVG in reading order.
 - The standing things alone never settle the route. Some clues may be redundant.
 - A map has at most 24 things, of which at most 14 have fallen.
 - A casualty is reported at the first swing that hits it, against the rider who was swinging. Within

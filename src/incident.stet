@@ -12,19 +12,28 @@ pub data Incident { grade: Grade, number: Int, puzzle: Puzzle, exhibits: List<Ex
 
 // The same grade and number always give the same incident.
 pub fn Incident.new(grade: Grade, number: Int) -> Incident {
+  claim is_in_reading_order(result.exhibits)
+
   var rng = random.stream(number, Int(grade))
   puzzle = generator.generate(grade, edit rng)
-  exhibits = furnish(puzzle, edit rng)
+  exhibits = furnish(puzzle.scene.squares(:fallen), narrowest_escape_first(puzzle), edit rng)
   Incident { grade, number, puzzle, exhibits }
 }
 
-// The melon stall and the policeman always fall, and the wedding cake always has the narrowest
-// escape. No thing appears twice, so the report can speak of each by name.
-fn furnish(puzzle: Puzzle, edit rng: Rng) -> List<Exhibit> {
-  var fallen = puzzle.scene.squares(:fallen)
-  rng.shuffle(edit fallen)
-  standing = puzzle.scene.squares(:standing)
+// The standing squares, from the one that most swings just missed. This order is all that the
+// furniture gets from the answer.
+fn narrowest_escape_first(puzzle: Puzzle) -> List<Square> {
+  puzzle.scene.squares(:standing)
     .sorted_by(square => -puzzle.answer.count(swing => swing.just_misses(square)))
+}
+
+// The melon stall and the policeman always fall, and the wedding cake gets the first standing
+// square. All else is left to chance, so that it says nothing about the route. No thing appears
+// twice, so the report can speak of each by name.
+fn furnish(take fallen: List<Square>, standing: List<Square>, edit rng: Rng) -> List<Exhibit> {
+  claim is_in_reading_order(result)
+
+  rng.shuffle(edit fallen)
   var extras = Thing.all.filter(thing => thing is not :melon_stall | :policeman | :wedding_cake)
   rng.shuffle(edit extras)
 
@@ -50,6 +59,13 @@ fn furnish(puzzle: Puzzle, edit rng: Rng) -> List<Exhibit> {
 
   // In reading order, so that not even the order of the SVG's elements hints at the route.
   exhibits.sorted_by(exhibit => (exhibit.square.y, exhibit.square.x))
+}
+
+spec fn is_in_reading_order(exhibits: [Exhibit]) -> Bool {
+  every i in 1..exhibits.size {
+    (a, b) = (exhibits[i - 1].square, exhibits[i].square)
+    a.y < b.y or (a.y == b.y and a.x <= b.x)
+  }
 }
 
 // A swing's number counts from 1.

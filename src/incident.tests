@@ -39,3 +39,41 @@ test "things fall at the first swing that hits them, as the sofa comes round to 
     == "1:A2 1:B2 1:B3 1:C2 1:C3 2:D1 2:D2 2:E3"
   expect order_of_falling("A3 B2 B1 A2", "C3 C1 A1 A3") == "1:B2 1:A2 1:B1 2:A3"
 }
+
+// The lists that furnish gets are in an order that comes from the answer, and it mustn't show.
+test "but for the cake, any thing may be in any square, and lean either way" {
+  fallen = "A1 B2 C3 D4".words().map(name => square(name))
+  standing = "E5 F6 G7".words().map(name => square(name))
+  var counts = Map<(Square, Thing), Int>(), leaning_left = Map<Square, Int>()
+  var rng = random.new(1)
+  for _ in 0..2300 {
+    for exhibit in furnish(fallen, standing, edit rng) {
+      counts.increment((exhibit.square, exhibit.thing))
+      if exhibit.lean == :left { leaning_left.increment(exhibit.square) }
+    }
+  }
+
+  for at in fallen + standing {
+    for thing in Thing.all {
+      fair_share = match thing {
+        :wedding_cake => if at == standing[0] { 2300 } else { 0 }
+        :melon_stall | :policeman => if fallen.has(at) { 575 } else { 0 }
+        else => if fallen.has(at) { 50 } else if at == standing[0] { 0 } else { 100 }
+      }
+
+      // This allows four standard deviations.
+      expect ((counts.get((at, thing)) else 0) - fair_share).pow(2) <= 16 * fair_share
+    }
+
+    expect 1050 < (leaning_left.get(at) else 0) < 1250
+  }
+}
+
+test "no standing thing was just missed more often than the cake" (number: u32) {
+  incident = Incident(:easy, number)
+  escapes = incident.exhibits.filter(exhibit => exhibit.fate == :standing).map(exhibit => {
+    (incident.puzzle.answer.count(swing => swing.just_misses(exhibit.square)), exhibit.thing)
+  })
+
+  expect escapes.has((escapes.map(escape => escape.0).max() else 0, Thing.wedding_cake))
+}

@@ -1,4 +1,5 @@
-// The sheet that the solver gets. It's drawn without the answer, so it can't let any of it slip.
+// The sheet that the solver gets. It's drawn from the scene and the exhibits, and isn't given the
+// answer. But one exhibit was placed from the answer: the cake is where a swing just missed.
 import ./artwork { Cell, draw_thing }
 import ./figure { point }
 import ./furniture { Thing }

@@ -1,5 +1,8 @@
+import random
+import ./figure { Point }
 import ./incident { Incident }
 import ./map_reading { areas, arrowheads, bounds_of, distance, lettering, maps_on, sightings }
+import ./press { Mark }
 import ./proofreading { overflowing, wording }
 
 fn sheet_for(incident: Incident) -> Page {
@@ -62,4 +65,56 @@ test "the sample swing tints what the sofa passes over, and spares the cake" {
   [track] = sample.tracks(page, :pink) else panic("there's one swing")
   expect sample.cell_at(track.from) == (2, 2) and sample.cell_at(track.to) == (0, 0)
   expect arrowheads(page, :pink).any(arrowhead => arrowhead.follows(track, sample.center(0, 2)))
+}
+
+test "the things are printed in reading order, and so not in the order that they fell" {
+  incident = Incident(each(Grade.all), each(1, 2))
+  page = sheet_for(incident)
+  map = maps_on(page)[0]
+  cells = sightings(page).filter(thing => map.holds(thing.at)).map(thing => map.cell_at(thing.at))
+  expect cells.size == incident.puzzle.scene.clues.size
+  expect cells.map(((column, row)) => (row, column)).is_sorted()
+}
+
+// The generator picks its clues from the answer, so their order could tell something about it.
+test "the sheet doesn't depend on the order of the scene's clues" (seed: u32) {
+  incident = Incident(:easy, seed)
+  var scene = copy incident.puzzle.scene, rng = random.new(seed)
+  rng.shuffle(edit scene.clues)
+  expect puzzle_page(:easy, seed, scene, incident.exhibits).marks == sheet_for(incident).marks
+}
+
+// Anything that hinted at the route, even in white, would differ from one case to the next.
+test "two sheets differ only in their case numbers, their last riders, their things and their ends" {
+  grade = each(Grade.all)
+  (one, other) = (Incident(grade, 1), Incident(grade, each(2, 3)))
+  expect background(sheet_for(one), [one, other]) == background(sheet_for(other), [one, other])
+}
+
+// All of a sheet's marks, but for those that stay on what's occupied in either incident.
+fn background(page: Page, incidents: [Incident]) -> List<Mark> {
+  map = maps_on(page)[0]
+  is_occupied = List.filled_by(map.size * map.size, i => {
+    square = Square { x: i % map.size, y: i / map.size }
+    incidents.any(incident => {
+      scene = incident.puzzle.scene
+      scene.start.covers(square)
+        or scene.finish.covers(square)
+        or scene.clues.any(clue => clue.square == square)
+    })
+  })
+
+  page.marks.filter(mark => {
+    points: List<Point> = match mark.shape {
+      :words(text, _, _) if text.starts_with("Case ") or text.ends_with("swung last.") =>
+        return false
+      :words(_, baseline, _) => [baseline]
+      :fill(figure) | :line(figure, _) | :dashes(figure, _) => figure.points()
+    }
+
+    not points.all(p => {
+      (column, row) = map.cell_at(p)
+      map.holds(p) and is_occupied[row * map.size + column]
+    })
+  })
 }
