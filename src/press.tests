@@ -32,3 +32,16 @@ test "the plates are always out of register, but only slightly" (seed: u32) {
 }
 
 expect printed(Page("")).contains("@page \{ margin: 0 }")
+
+test "words keep their place, their ink and their alignment, and white ones come after their disc" {
+  var page = Page("")
+  font = Font { face: :bold, size: 3.0, alignment: :end, degrees: -90 }
+  page.cover(:pink, :fill(rectangle(point(5.0, 5.0), 2.0, 2.0)))
+  page.print(:pink, :words("7", point(6.0, 6.5), font), 0.0)
+  page.write("B", point(1.0, 2.0), font)
+  (pink, some(blue)) = printed(page).cut_text("<g id=\"blue\"") else panic("there's a blue plate")
+  (_, some(over_the_disc)) = pink.cut_text("L5.00 7.00Z' fill='#ff48a0'") else panic("it's pink")
+  expect over_the_disc.contains("translate(6.00 6.50) rotate(-90)")
+  expect over_the_disc.contains("text-anchor='end' fill='#ffffff'>7<")
+  expect blue.contains("L5.00 7.00Z' fill='#ffffff'") and blue.contains("fill='#005cb0'>B<")
+}

@@ -7,34 +7,34 @@ import subprocess
 import xml.etree.ElementTree as ElementTree
 
 SVG = "{http://www.w3.org/2000/svg}"
-LEFT, TOP, WIDTH = 22, 47, 166  # Where the map is on a puzzle sheet.
+SHEET_MAP, ANSWER_MAP = (22, 47, 166), (21, 35, 138)  # Each map's left, top and width.
 
 
 def numbers(text):
     return [float(number) for number in re.findall(r"-?[\d.]+", text)]
 
 
-def name(square):
-    return f"{chr(65 + square[0])}{square[1] + 1}"
-
-
 def texts(root):
     return [(text.text, *numbers(text.get("transform"))[:2]) for text in root.iter(SVG + "text")]
 
 
-def read_sheet(path):
+def read_map(path, left, top, width):
     root = ElementTree.parse(path).getroot()
-    size = sum(len(words) == 1 and TOP - 3 < y < TOP for words, _, y in texts(root))
-    pitch = WIDTH / size
+    size = sum(len(words) == 1 and top - 3 < y < top for words, _, y in texts(root))
+    pitch = width / size
 
     def square_at(x, y):
-        return int((x - LEFT) // pitch), int((y - TOP) // pitch)
+        return int((x - left) // pitch), int((y - top) // pitch)
 
     def on_map(y):
-        return TOP < y < TOP + WIDTH
+        return top < y < top + width
+
+    # A square is named by the labels that are printed above it and to its left.
+    labels = {square_at(x, y): words for words, x, y in texts(root) if len(words) <= 2}
+    names = {(x, y): labels[x, -1] + labels[-1, y] for x in range(size) for y in range(size)}
 
     # A fallen thing is on a burst of twelve points, and a standing one is on a line of ground.
-    fallen, standing = set(), set()
+    fallen, standing = [], []
     for plate in root.findall(SVG + "g"):
         for shape in plate.iter(SVG + "path"):
             commands, values = re.sub(r"[^A-Z]", "", shape.get("d")), numbers(shape.get("d"))
@@ -43,12 +43,20 @@ def read_sheet(path):
                 continue
             if plate.get("id") == "pink" and commands == "M" + "L" * 23 + "Z":
                 assert len(squares) == 1
-                fallen |= squares
+                fallen += squares
             elif commands == "ML" and abs((values[2] - values[0]) / pitch - 0.72) < 0.01:
                 assert len(squares) == 1
-                standing |= squares
+                standing += squares
 
-    marks = [(words, square_at(x, y)) for words, x, y in texts(root) if on_map(y) and x > LEFT]
+    # The order of the elements in the file mustn't follow the route.
+    for things in fallen, standing:
+        assert things == sorted(things, key=lambda square: square[::-1]), (path, things)
+
+    marks = [
+        (words, square_at(x, y))
+        for words, x, y in texts(root)
+        if on_map(y) and left < x < left + width
+    ]
 
     def riders_beside(label):
         middle = dict(marks)[label]
@@ -61,7 +69,7 @@ def read_sheet(path):
         ]
         return pair
 
-    return size, riders_beside("START"), riders_beside("END"), fallen, standing
+    return size, riders_beside("START"), riders_beside("END"), set(fallen), set(standing), names
 
 
 def swept(anchor, along, out):
@@ -101,13 +109,31 @@ def all_routes(size, start, finish, fallen, standing):
     return list(extend(list(start), {frozenset(start)}, set()))
 
 
+def accidents(stops, fallen):
+    """Replays the trip, and yields each casualty's swing, rider and square as it falls."""
+    upright = set(fallen)
+    for number, (swinger, anchor, landing) in enumerate(zip(stops, stops[1:], stops[2:]), 1):
+        along, out = ((end[0] - anchor[0], end[1] - anchor[1]) for end in (swinger, landing))
+
+        def when_reached(square):
+            offset = square[0] - anchor[0], square[1] - anchor[1]
+            x, y = (offset[0] * axis[0] + offset[1] * axis[1] for axis in (along, out))
+            return math.atan2(y, x), math.hypot(x, y)
+
+        for square in sorted(upright & swept(anchor, along, out), key=when_reached):
+            upright.remove(square)
+            yield str(number), "Pinkerton" if number % 2 else "Bluett", square
+
+
 def read_answer(path):
-    lines = texts(ElementTree.parse(path).getroot())
-    squares = [line for line in lines if re.fullmatch(r"[A-M]\d+", line[0])]
-    squares.sort(key=lambda line: line[2])
-    landings = [words for words, x, _ in squares if x > 160]
-    casualties = [words for words, x, _ in squares if x < 160]
-    return landings, casualties
+    lines = sorted(texts(ElementTree.parse(path).getroot()), key=lambda line: (line[2], line[1]))
+    landings = [words for words, x, _ in lines if x > 160 and re.fullmatch(r"[A-M]\d+", words)]
+    report = " ".join(words for words, _, y in lines if y > 175)
+    return landings, re.findall(r"(\d+) (Pinkerton|Bluett) ([A-M]\d+) ", report), report
+
+
+def midway(pair):
+    return tuple((a + b) // 2 for a, b in zip(*pair))
 
 
 def run(*options):
@@ -118,11 +144,25 @@ def run(*options):
 for grade in "easy", "medium", "hard", "fiendish":
     for case in 0, 1, 2, 999_999_999_999:
         sheet, answer = run("--grade", grade, "--case", str(case))
-        size, start, finish, fallen, standing = read_sheet(sheet)
-        landings, casualties = read_answer(answer)
-        routes = [list(map(name, route)) for route in all_routes(size, start, finish, fallen, standing)]
-        assert routes == [landings], (sheet, routes, landings)
-        assert sorted(casualties) == sorted(map(name, fallen)), (sheet, casualties)
+        shown = read_map(sheet, *SHEET_MAP)
+        assert read_map(answer, *ANSWER_MAP) == shown, answer
+        size, start, finish, fallen, standing, names = shown
+        routes = all_routes(size, start, finish, fallen, standing)
+        landings, casualties, report = read_answer(answer)
+        assert [[names[stop] for stop in route] for route in routes] == [landings], (sheet, routes)
+
+        replayed = accidents([*start, *routes[0]], fallen)
+        assert casualties == [(swing, rider, names[at]) for swing, rider, at in replayed], answer
+        assert len(casualties) == len(fallen), answer
+        assert f"left {names[midway(start)]} in the care" in report, answer
+        assert f"reached {names[midway(finish)]} in {len(landings)} swings" in report, answer
+
+        # Nothing is tucked into the sheet's file beside the picture, and it names no square.
+        assert "<!--" not in open(sheet).read(), sheet
+        root = ElementTree.parse(sheet).getroot()
+        tags = {element.tag.removeprefix(SVG) for element in root.iter()}
+        assert tags == set("svg style title defs pattern rect g path text".split()), (sheet, tags)
+        assert not re.search(r"\b[A-M]\d", " ".join(root.itertext())), sheet
 
 # A random case can be printed again from its number.
 first = run()
