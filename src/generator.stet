@@ -1,9 +1,9 @@
 // Invents puzzles. It wanders a sofa through the streets, starts with a clue in every square, and
 // takes clues away for as long as the grade's look-ahead is still enough to find the route.
 import random { Rng }
-import ./puzzle { Puzzle }
+import ./puzzle { Puzzle, has_another_route }
 import ./reasoning { deduce }
-import ./scene { Clue, Fate, Scene, fate_of }
+import ./scene { Clue, Fate, Scene, fate_of, obeys_the_rules }
 import ./sofa { Coordinate, MapSize, Sofa, Square, Swing, all_squares }
 
 // The look-ahead is what defines a grade. The last three columns are minimums.
@@ -20,6 +20,14 @@ pub const most_clues = 24
 
 pub fn generate(grade: Grade, edit rng: Rng) -> Puzzle {
   claim needs_look_ahead(result.scene, grade.look_ahead)
+  claim is_as_advertised(grade, result.scene.size, result.answer.size)
+  claim starts_at_the_edge(result.scene.start, result.scene.size)
+  claim has_room_for_each_clue(result.scene)
+  claim ends_apart(result.scene.start, result.scene.finish)
+  claim result.scene.clues.size <= 24 and result.scene.squares(:fallen).size <= 14
+
+  // The standing things alone never settle the route.
+  claim has_another_route(result.scene.without_casualties(), result.answer)
 
   loop {
     route = wander(grade, edit rng) else continue
@@ -28,6 +36,36 @@ pub fn generate(grade: Grade, edit rng: Rng) -> Puzzle {
     if not fits_the_page(scene) or not has_near_miss(scene, route) { continue }
     if not casualties_matter(scene, route) { continue }
     return Puzzle.verify(scene, route) else panic("reasoning only finds a route that's unique")
+  }
+}
+
+// README.md's table. It's written out again so that a slip in Grade's can't change it too.
+spec fn is_as_advertised(grade: Grade, size: Int, swings: Int) -> Bool {
+  match grade {
+    :easy => grade.look_ahead == 2 and size == 9 and 12 <= swings <= 16
+    :medium => grade.look_ahead == 4 and size == 11 and 18 <= swings <= 22
+    :hard => grade.look_ahead == 6 and size == 13 and 24 <= swings <= 28
+    :fiendish => grade.look_ahead == 8 and size == 13 and 28 <= swings <= 32
+  }
+}
+
+spec fn starts_at_the_edge(start: Sofa, size: MapSize) -> Bool {
+  (a, b) = (start.swinger, start.anchor)
+  start.is_on_a_street(size)
+    and ((a.x == b.x and (a.x == 0 or a.x == size - 1))
+      or (a.y == b.y and (a.y == 0 or a.y == size - 1)))
+}
+
+spec fn ends_apart(start: Sofa, finish: Sofa) -> Bool {
+  not start.covers(finish.swinger) and not start.covers(finish.anchor)
+}
+
+spec fn has_room_for_each_clue(scene: Scene) -> Bool {
+  every clue in scene.clues {
+    clue.square.x < scene.size
+      and clue.square.y < scene.size
+      and not scene.start.covers(clue.square)
+      and not scene.finish.covers(clue.square)
   }
 }
 
@@ -47,16 +85,32 @@ fn has_near_miss(scene: Scene, route: [Swing]) -> Bool {
 
 // If the survivors alone gave the route away, the puzzle would only be a maze.
 fn casualties_matter(scene: Scene, route: [Swing]) -> Bool {
-  maze = Scene { ..scene, clues: scene.clues.filter(clue => clue.fate == :standing) }
-  Puzzle.verify(maze, route) is none
+  claim if result and obeys_the_rules(scene, route) {
+    has_another_route(scene.without_casualties(), route)
+  }
+
+  Puzzle.verify(scene.without_casualties(), route) is none
 }
 
 // A random trip. Returns none if the sofa boxes itself in, ends up touching where it began, or
 // keeps to one part of town.
 fn wander(grade: Grade, edit rng: Rng) -> List<Swing>? {
+  claim if result is some(route) {
+    grade.swings <= route.size <= grade.swings + 4
+      and starts_at_the_edge(route[0].before(), grade.size)
+      and ends_apart(route[0].before(), route[route.size - 1].after())
+  }
+
   start = random_start(grade.size, edit rng)
   var route = List<Swing>(), visited: List<Sofa> = [start], sofa = start
-  for _ in 0..grade.swings + rng.below(5) {
+  for count in 0..grade.swings + rng.below(5) {
+    invariant route.size == count
+    invariant if count == 0 {
+      sofa == start
+    } else {
+      route[0].before() == start and route[count - 1].after() == sofa
+    }
+
     open = sofa.swings(grade.size)
       .filter(swing => not visited.any(earlier => earlier.lies_like(swing.after())))
 
@@ -101,15 +155,27 @@ fn random_start(size: MapSize, edit rng: Rng) -> Sofa {
 
 // Returns none if even a clue in every square wouldn't be enough.
 fn choose_clues(grade: Grade, route: [Swing], edit rng: Rng) -> Scene? {
+  claim if result is some(scene) {
+    scene.size == grade.size
+      and scene.start == route[0].before()
+      and scene.finish == route[route.size - 1].after()
+      and has_room_for_each_clue(scene)
+  }
+
   start = route[0].before()
   finish = route[route.size - 1].after()
   var squares =
     all_squares(grade.size).filter(square => not start.covers(square) and not finish.covers(square))
   rng.shuffle(edit squares)
-  clues = Fate.all.flat_map(fate => {
-    most_scattered_first(squares.filter(square => fate_of(square, route) == fate))
-      .map(square => Clue { square, fate })
-  })
+  prove every square in squares {
+    square.x < grade.size
+      and square.y < grade.size
+      and not start.covers(square)
+      and not finish.covers(square)
+  }
+
+  clues = clues_for(:fallen, squares, route) + clues_for(:standing, squares, route)
+  prove every clue in clues { squares.has(clue.square) }
 
   var scene = Scene { size: grade.size, start, finish, clues }
   _ = try deduce(scene, grade.look_ahead)
@@ -120,10 +186,23 @@ fn choose_clues(grade: Grade, route: [Swing], edit rng: Rng) -> Scene? {
   scene
 }
 
+// A clue for each of the squares that the route leaves with this fate.
+fn clues_for(fate: Fate, squares: [Square], route: [Swing]) -> List<Clue> {
+  claim every clue in result { squares.has(clue.square) }
+
+  most_scattered_first(squares.filter(square => fate_of(square, route) == fate))
+    .map(square => Clue { square, fate })
+}
+
 // Orders the squares so that each is as far as can be from those before it.
 fn most_scattered_first(squares: [Square]) -> List<Square> {
+  claim every square in result { squares.has(square) }
+
   var ordered = List<Square>(), waiting = squares.map(square => (square, Int.max_value()))
   while waiting.find_max_by(((_, gap)) => gap) is some(i) {
+    invariant every square in ordered { squares.has(square) }
+    invariant every entry in waiting { squares.has(entry.0) }
+
     (next, _) = waiting.remove(i)
     ordered.push(next)
     for edit other in waiting {
@@ -137,7 +216,11 @@ fn most_scattered_first(squares: [Square]) -> List<Square> {
 // Removes the clues of one kind that aren't needed, but stops when only `keep` are left. It starts
 // from the end of the list, so the clues that are left don't huddle together.
 fn thin_out(edit scene: Scene, fate: Fate, keep: Int, grade: Grade) {
+  claim if has_room_for_each_clue(old scene) { has_room_for_each_clue(scene) }
+
   for i in reverse 0..scene.clues.size {
+    invariant if has_room_for_each_clue(old scene) { has_room_for_each_clue(scene) }
+
     if scene.clues[i].fate != fate { continue }
     if scene.squares(fate).size <= keep { return }
     clue = scene.clues.remove(i)

@@ -46,3 +46,17 @@ test "a plain model of reasoning needs exactly the grade's look-ahead too" {
   expect plain_reasoning.is_solvable(scene, grade.look_ahead)
   expect not plain_reasoning.is_solvable(scene, grade.look_ahead - 1)
 }
+
+test "easy trips come in each of the lengths that README.md gives" {
+  set_time_limit(120s)
+  var lengths = Set<Int>()
+  for seed in 0..60 { lengths.add(generated(:easy, seed).answer.size) }
+  expect lengths.keys().sorted() == [12, 13, 14, 15, 16]
+}
+
+test "a puzzle that its standing things settle is only a maze" {
+  trip = "A1 C1 C3 E3 E5"
+  route = sketches.route(trip)
+  expect not casualties_matter(sketches.scene_of(7, trip, fallen: "D4", standing: "E1 A3"), route)
+  expect casualties_matter(sketches.scene_of(7, trip, fallen: "D4", standing: "A3"), route)
+}

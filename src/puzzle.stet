@@ -11,13 +11,19 @@ pub type Puzzle { pub readonly scene: Scene, pub readonly answer: List<Swing> }
 // Returns none unless the answer explains the scene, and nothing else does.
 pub fn Puzzle.verify(scene: Scene, answer: List<Swing>) -> Puzzle? {
   claim if result is some(puzzle) { puzzle.scene == scene and puzzle.answer == answer }
+  claim if result is none and obeys_the_rules(scene, answer) { has_another_route(scene, answer) }
 
   if not scene.is_explained_by(answer) or has_rival(scene, answer, []) { return none }
   Puzzle { scene, answer }
 }
 
+pub spec fn has_another_route(scene: Scene, answer: [Swing]) -> Bool {
+  any route: List<Swing> { obeys_the_rules(scene, route) and route != answer }
+}
+
 // Whether some other route explains the scene, of those that begin with the swings so far.
 fn has_rival(scene: Scene, answer: [Swing], so_far: [Swing]) -> Bool {
+  claim if result { has_another_route(scene, answer) }
   claim if not result {
     every route: List<Swing> {
       if obeys_the_rules(scene, route) and begins_with(route, so_far) { route == answer }

@@ -9,6 +9,11 @@ pub fn Scene.squares(self, fate: Fate) -> List<Square> {
   @clues.filter(clue => clue.fate == fate).map(clue => clue.square)
 }
 
+// The scene as it would be if everything fallen had been cleared away.
+pub fn Scene.without_casualties(self) -> Scene {
+  Scene { ..self, clues: @clues.filter(clue => clue.fate == :standing) }
+}
+
 // Where the sofa is after the first `count` swings of a route.
 pub fn Scene.sofa_after(self, route: [Swing], count: Int) -> Sofa {
   if 0 < count <= route.size { route[count - 1].after() } else { @start }

@@ -18,6 +18,8 @@ pub fn column_name(x: Coordinate) -> Text { "{Char(u8(65 + x))}" }
 
 // Every square of a map, in reading order.
 pub fn all_squares(size: MapSize) -> List<Square> {
+  claim every square in result { square.x < size and square.y < size }
+
   var squares = List<Square>()
   for y in 0..size {
     for x in 0..size { squares.push(Square { x, y }) }
@@ -39,6 +41,17 @@ pub fn Sofa.middle(self) -> Square {
 }
 
 pub fn Sofa.covers(self, square: Square) -> Bool { is_boxed_by(square, @swinger, @anchor) }
+
+// Whether the riders are on the map, on neighboring crossings.
+pub fn Sofa.is_on_a_street(self, size: MapSize) -> Bool {
+  @swinger.is_crossing(size)
+    and @anchor.is_crossing(size)
+    and (@swinger.x - @anchor.x).abs() + (@swinger.y - @anchor.y).abs() == 2
+}
+
+fn Square.is_crossing(self, size: MapSize) -> Bool {
+  @x < size and @y < size and @x % 2 == 0 and @y % 2 == 0
+}
 
 pub type Turn = clockwise | counterclockwise
 
