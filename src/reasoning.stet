@@ -6,6 +6,8 @@
 // - the ends meet while something fallen is unexplained; or
 // - something fallen is cut off, so that each swing that would hit it has no way in or no way out.
 // Swings that are traced to see that something is cut off count toward the look-ahead too.
+part ways
+
 import ./scene { Scene }
 import ./sofa { Sofa, Swing }
 
@@ -14,10 +16,14 @@ pub data Deduction { route: List<Swing>, look_ahead: Int }
 // Returns none if looking `max_look_ahead` swings ahead isn't enough to find a route. Each swing is
 // settled by the shortest look that will do, and the result has the longest of those.
 pub fn deduce(scene: Scene, max_look_ahead: Int) -> Deduction? {
+  require scene.start.is_on_a_street(scene.size) and scene.finish.is_on_a_street(scene.size)
+
   streets = Streets.of(scene)
   var pencil = Pencil.new(scene, streets)
   var outward = List<Swing>(), homeward = List<Swing>(), look_ahead = 0
   while not pencil.is_joined() {
+    invariant pencil.has_both_ends()
+
     step = try pencil.easiest_step(streets, max_look_ahead)
     move = streets.moves[step.move]
     pencil.draw(move, step.direction)
@@ -55,6 +61,21 @@ type Streets {
   leaving: List<List<Size>>,
   arriving: List<List<Size>>,
   hitting: List<List<Size>>,
+}
+  claim every place, indexes in @leaving {
+    every index in indexes { index < @moves.size and @moves[index].before == place }
+  }
+  claim every place, indexes in @arriving {
+    every index in indexes { index < @moves.size and @moves[index].after == place }
+  }
+  claim every index, move in @moves {
+    is_listed(@leaving, move.before, index)
+      and is_listed(@arriving, move.after, index)
+      and every victim in move.victims { is_listed(@hitting, victim, index) }
+  }
+
+spec fn is_listed(lists: [List<Size>], key: Size, index: Int) -> Bool {
+  key < lists.size and any listed in lists[key] { listed == index }
 }
 
 // Each rider keeps to alternate crossings, and the sofa changes its heading at each swing. So a
@@ -101,9 +122,19 @@ fn every_swing(scene: Scene) -> List<Swing> {
 }
 
 fn Streets.add(edit self, take move: Move) {
+  claim @moves == old @moves + [old move]
+  claim @leaving.size == old @leaving.size and @hitting.size == old @hitting.size
+
   @leaving[move.before].push(@moves.size)
   @arriving[move.after].push(@moves.size)
-  for victim in move.victims { @hitting[victim].push(@moves.size) }
+  for at, victim in move.victims {
+    invariant @hitting.size == old @hitting.size
+    invariant every key in 0..@hitting.size { (old @hitting)[key].is_prefix_of(@hitting[key]) }
+    invariant every done in move.victims[..at] { is_listed(@hitting, done, @moves.size) }
+
+    @hitting[victim].push(@moves.size)
+  }
+
   @moves.push(move)
 }
 
@@ -112,7 +143,7 @@ fn Streets.moves_from(self, place: Place, direction: Direction) -> [Size] {
 }
 
 // The route so far: forward from the start to `head`, and backward from the finish to `tail`.
-type Pencil { head: Place, tail: Place, is_used: List<Bool>, hit_counts: List<Int> }
+type Pencil { head: Place, tail: Place, is_used: List<Bool>, hit_counts: List<Size> }
 
 data Step { move: Size, direction: Direction, look_ahead: Int }
 
@@ -137,44 +168,75 @@ fn Pencil.may_enter(self, place: Place, direction: Direction) -> Bool {
 }
 
 fn Pencil.draw(edit self, move: Move, direction: Direction) {
+  claim @extends(old self, move, direction)
+
   if direction == :forward { @head = move.after } else { @tail = move.before }
   @is_used[move.destination(direction)] = true
-  for victim in move.victims { @hit_counts[victim] += 1 }
+  for at, victim in move.victims {
+    invariant adds_hits(old @hit_counts, move.victims[..at], @hit_counts)
+
+    @hit_counts[victim] += 1
+  }
 }
 
 fn Pencil.erase(edit self, move: Move, direction: Direction) {
+  claim adds_hits(@hit_counts, move.victims, old @hit_counts)
+
   @is_used[move.destination(direction)] = @is_joined()
   if direction == :forward { @head = move.before } else { @tail = move.after }
-  for victim in move.victims { @hit_counts[victim] -= 1 }
+  for at, victim in move.victims {
+    invariant adds_hits(@hit_counts, move.victims[..at], old @hit_counts)
+
+    @hit_counts[victim] -= 1
+  }
 }
 
 // Finds the swing, at either end, that the shortest look shows to be the only one possible.
 fn Pencil.easiest_step(edit self, streets: Streets, max_look_ahead: Int) -> Step? {
+  proved require @has_both_ends() and not @is_joined()
+  claim self == old self
+  claim if result is some(step) { @is_forced(streets, step.move, step.direction) }
+
   for look_ahead in 1..=max_look_ahead {
+    invariant self == old self
+
     for direction in Direction.all {
+      invariant self == old self
+
       var plausible = List<Size>()
-      for move in streets.moves_from(@tip(direction), direction) {
-        if @is_plausible(streets, streets.moves[move], direction, look_ahead) {
-          plausible.push(move)
+      moves = streets.moves_from(@tip(direction), direction)
+      for at, move in moves {
+        invariant self == old self
+        invariant every tried in moves[..at] {
+          plausible.has(tried) or not (old self).can_finish_by(streets, tried, direction)
         }
+
+        if @is_plausible(streets, move, direction, look_ahead) { plausible.push(move) }
       }
 
-      if plausible is [move] { return Step { move, direction, look_ahead } }
+      if plausible is [move] {
+        proof last_move_left_is_forced(streets, old self, move, direction)
+        return Step { move, direction, look_ahead }
+      }
     }
   }
 
   none
 }
 
-// Whether a move survives a look of this many swings, counting itself. The pencil is left as it
-// was.
+// Whether a move survives a look of this many swings, counting itself.
 fn Pencil.is_plausible(
   edit self,
   streets: Streets,
-  move: Move,
+  index: Size,
   direction: Direction,
   look: Int,
 ) -> Bool {
+  proved require @has_both_ends() and streets.sets_out_from(index, @tip(direction), direction)
+  claim self == old self
+  claim if (old self).can_finish_by(streets, index, direction) { result }
+
+  move = streets.moves[index]
   if not @may_enter(move.destination(direction), direction) { return false }
   @draw(move, direction)
   survives = @can_go_on(streets, direction, look - 1)
@@ -183,15 +245,26 @@ fn Pencil.is_plausible(
 }
 
 fn Pencil.can_go_on(edit self, streets: Streets, direction: Direction, look: Int) -> Bool {
+  proved require @has_both_ends()
+  claim self == old self
+  claim if (old self).can_finish(streets) { result }
+
+  proof what_finishing_takes(streets, self, direction)
   if @is_joined() { return @explains_everything() }
   if look == 0 { return true }
   if not @has_way(streets, @tip(direction.opposite), direction.opposite, look) { return false }
   for victim in 0..@hit_counts.size {
+    invariant self == old self
+
     if @hit_counts[victim] == 0 and not @can_hit(streets, victim, look) { return false }
   }
 
-  for move in streets.moves_from(@tip(direction), direction) {
-    if @is_plausible(streets, streets.moves[move], direction, look) { return true }
+  moves = streets.moves_from(@tip(direction), direction)
+  for at, move in moves {
+    invariant self == old self
+    invariant every tried in moves[..at] { not (old self).can_finish_by(streets, tried, direction) }
+
+    if @is_plausible(streets, move, direction, look) { return true }
   }
 
   false
@@ -199,15 +272,23 @@ fn Pencil.can_go_on(edit self, streets: Streets, direction: Direction, look: Int
 
 // Whether some swing that hits the victim has both a way in and a way out.
 fn Pencil.can_hit(edit self, streets: Streets, victim: Size, look: Int) -> Bool {
-  for index in streets.hitting[victim] {
+  claim self == old self
+  claim if (old self).can_pass_over(streets, victim) { result }
+
+  for at, index in streets.hitting[victim] {
+    invariant self == old self
+    invariant every tried in streets.hitting[victim][..at] {
+      not (old self).can_pass_through(streets, tried)
+    }
+
     move = streets.moves[index]
     if not @may_enter(move.before, :backward) or not @may_enter(move.after, :forward) { continue }
     used_before = replace(edit @is_used[move.before], true)
     used_after = replace(edit @is_used[move.after], true)
     is_open = @has_way(streets, move.before, :backward, look - 1)
       and @has_way(streets, move.after, :forward, look - 1)
-    @is_used[move.before] = used_before
     @is_used[move.after] = used_after
+    @is_used[move.before] = used_before
     if is_open { return true }
   }
 
@@ -222,8 +303,15 @@ fn Pencil.has_way(
   direction: Direction,
   look: Int,
 ) -> Bool {
+  claim self == old self
+  claim if (old self).can_join(streets, place, direction) { result }
+
   if look == 0 or place == @tip(direction.opposite) { return true }
-  for index in streets.moves_from(place, direction) {
+  moves = streets.moves_from(place, direction)
+  for at, index in moves {
+    invariant self == old self
+    invariant every tried in moves[..at] { not (old self).can_join_by(streets, tried, direction) }
+
     next = streets.moves[index].destination(direction)
     if not @may_enter(next, direction) { continue }
     was_used = replace(edit @is_used[next], true)
@@ -232,5 +320,6 @@ fn Pencil.has_way(
     if is_open { return true }
   }
 
+  proof what_joining_takes(streets, old self, place, direction)
   false
 }
