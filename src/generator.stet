@@ -19,7 +19,11 @@ pub const most_casualties = 14
 pub const most_clues = 24
 
 pub fn generate(grade: Grade, edit rng: Rng) -> Puzzle {
-  claim needs_look_ahead(result.scene, grade.look_ahead)
+  // Reasoning finds the answer, and its hardest step takes exactly the grade's look-ahead.
+  claim deduce(result.scene, grade.look_ahead) is some(deduction)
+    and deduction.route == result.answer
+    and deduction.look_ahead == grade.look_ahead
+
   claim is_as_advertised(grade, result.scene.size, result.answer.size)
   claim starts_at_the_edge(result.scene.start, result.scene.size)
   claim has_room_for_each_clue(result.scene)

@@ -6,10 +6,10 @@
 // - the ends meet while something fallen is unexplained; or
 // - something fallen is cut off, so that each swing that would hit it has no way in or no way out.
 // Swings that are traced to see that something is cut off count toward the look-ahead too.
-part ways
+part ways, routes
 
-import ./scene { Scene }
-import ./sofa { Sofa, Swing }
+import ./scene { Fate, Scene, is_possible_trip, obeys_the_rules }
+import ./sofa { Sofa, Square, Swing }
 
 pub data Deduction { route: List<Swing>, look_ahead: Int }
 
@@ -18,15 +18,28 @@ pub data Deduction { route: List<Swing>, look_ahead: Int }
 pub fn deduce(scene: Scene, max_look_ahead: Int) -> Deduction? {
   require scene.start.is_on_a_street(scene.size) and scene.finish.is_on_a_street(scene.size)
 
+  // It never guesses: if it finds a route, then the rules allow no other.
+  claim if result is some(deduction) {
+    every route: List<Swing> {
+      if obeys_the_rules(scene, route) { route == deduction.route }
+    }
+  }
+
   streets = Streets.of(scene)
   var pencil = Pencil.new(scene, streets)
   var outward = List<Swing>(), homeward = List<Swing>(), look_ahead = 0
+  spec blank = pencil
   while not pencil.is_joined() {
     invariant pencil.has_both_ends()
+    invariant every way: List<Size> {
+      if blank.is_finished_by(streets, way) { pencil.agrees_with(streets, outward, homeward, way) }
+    }
 
     step = try pencil.easiest_step(streets, max_look_ahead)
     move = streets.moves[step.move]
+    spec earlier = pencil
     pencil.draw(move, step.direction)
+    proof forced_move_agrees(streets, earlier, pencil, outward, homeward, step.move, step.direction)
     look_ahead = max(look_ahead, step.look_ahead)
     match step.direction {
       :forward => outward.push(move.swing)
@@ -35,6 +48,7 @@ pub fn deduce(scene: Scene, max_look_ahead: Int) -> Deduction? {
   }
 
   if not pencil.explains_everything() { return none }
+  proof only_route(scene, streets, blank, pencil, outward, homeward)
   Deduction { route: outward + homeward.reversed(), look_ahead }
 }
 
@@ -81,6 +95,11 @@ spec fn is_listed(lists: [List<Size>], key: Size, index: Int) -> Bool {
 // Each rider keeps to alternate crossings, and the sofa changes its heading at each swing. So a
 // place fixes who is where and whose turn it is, however the sofa got there.
 fn Streets.of(scene: Scene) -> Streets {
+  proved require scene.start.is_on_a_street(scene.size)
+  claim result.leaving.size == scene.size * scene.size
+  claim result.hitting.size == squares_of(scene, :fallen).size
+  claim result.has_every_move(scene)
+
   fallen = scene.squares(:fallen)
   standing = scene.squares(:standing)
   place_count = scene.size * scene.size
@@ -91,10 +110,22 @@ fn Streets.of(scene: Scene) -> Streets {
     hitting: List.filled(fallen.size, []),
   }
 
-  for swing in every_swing(scene) {
+  swings = every_swing(scene)
+  for at, swing in swings {
+    invariant streets.leaving.size == place_count and streets.hitting.size == fallen.size
+    invariant every done in swings[..at] {
+      if spares(done, standing) {
+        any move in streets.moves { move.stands_for(done, scene, fallen) }
+      }
+    }
+
     if standing.any(square => swing.sweeps(square)) { continue }
     var victims = List<Size>()
     for victim, square in fallen {
+      invariant every k in 0..victim {
+        if swing.sweeps(fallen[k]) { victims.has(k) }
+      }
+
       if swing.sweeps(square) { victims.push(victim) }
     }
 
@@ -103,19 +134,26 @@ fn Streets.of(scene: Scene) -> Streets {
     streets.add(Move { swing, before, after, victims })
   }
 
+  proof no_move_is_missing(scene, streets, swings)
   streets
 }
 
 // The swings that could follow from the start if nothing were in the way.
 fn every_swing(scene: Scene) -> List<Swing> {
+  proved require scene.start.is_on_a_street(scene.size)
+  claim has_every_swing(result, scene)
+
   var swings = List<Swing>(), waiting: List<Sofa> = [scene.start]
   var is_seen = List.filled(scene.size * scene.size, false)
   while waiting.pop() is some(sofa) {
+    invariant is_explored(scene, is_seen, swings, waiting)
+
+    spec seen_before = is_seen
     if replace(edit is_seen[place_of(sofa, scene)], true) { continue }
-    for swing in sofa.swings(scene.size) {
-      swings.push(swing)
-      waiting.push(swing.after())
-    }
+    onward = sofa.swings(scene.size)
+    proof exploring(scene, seen_before, swings, waiting, sofa, onward)
+    swings.extend(onward)
+    waiting.extend(onward.map(swing => swing.after()))
   }
 
   swings

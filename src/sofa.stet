@@ -75,6 +75,10 @@ pub fn Sofa.swing(self, turn: Turn, size: MapSize) -> Swing? {
 
 // The swings that the sofa can make from here on an empty map.
 pub fn Sofa.swings(self, size: MapSize) -> List<Swing> {
+  claim every swing: Swing {
+    result.has(swing) == (swing.before() == self and swing.is_quarter_circle_on(size))
+  }
+
   Turn.all.filter_map(turn => @swing(turn, size))
 }
 
