@@ -73,19 +73,46 @@ pub data Casualty { exhibit: Exhibit, swing_number: Int }
 
 // What fell, in the order that it fell. A thing only falls the first time that it's hit.
 pub fn casualties(exhibits: [Exhibit], route: [Swing]) -> List<Casualty> {
+  claim every casualty in result { is_first_hit(casualty, route) }
+  claim every i in 1..result.size { result[i - 1].swing_number <= result[i].swing_number }
+  claim every exhibit: Exhibit {
+    result.count(casualty => casualty.exhibit == exhibit)
+      == if route.any(swing => swing.sweeps(exhibit.square)) {
+        exhibits.count_of(exhibit)
+      } else {
+        0
+      }
+  }
+
   var found = List<Casualty>()
-  for exhibit in exhibits {
+  for at, exhibit in exhibits {
+    invariant every casualty in found { is_first_hit(casualty, route) }
+    invariant every other: Exhibit {
+      found.count(casualty => casualty.exhibit == other)
+        == if route.any(swing => swing.sweeps(other.square)) {
+          exhibits[..at].count_of(other)
+        } else {
+          0
+        }
+    }
+
     if route.find_where(swing => swing.sweeps(exhibit.square)) is some(i) {
       found.push(Casualty { exhibit, swing_number: i + 1 })
     }
   }
 
-  found.sorted_by(casualty => {
-    (
-      casualty.swing_number,
-      order_in_sweep(route[casualty.swing_number - 1], casualty.exhibit.square),
+  // Sorting is stable, so the second sort keeps the first one's order within each swing.
+  found
+    .sorted_by(
+      casualty => order_in_sweep(route[casualty.swing_number - 1], casualty.exhibit.square)
     )
-  })
+    .sorted_by(casualty => casualty.swing_number)
+}
+
+spec fn is_first_hit(casualty: Casualty, route: [Swing]) -> Bool {
+  1 <= casualty.swing_number <= route.size and every i in 0..casualty.swing_number {
+    route[i].sweeps(casualty.exhibit.square) == (i + 1 == casualty.swing_number)
+  }
 }
 
 // The sofa reaches the squares in order of their angle from where it lay. Of two at the same angle,
