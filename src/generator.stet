@@ -108,7 +108,6 @@ fn wander(grade: Grade, edit rng: Rng) -> List<Swing>? {
   start = random_start(grade.size, edit rng)
   var route = List<Swing>(), visited: List<Sofa> = [start], sofa = start
   for count in 0..grade.swings + rng.below(5) {
-    invariant route.size == count
     invariant if count == 0 {
       sofa == start
     } else {
@@ -179,7 +178,6 @@ fn choose_clues(grade: Grade, route: [Swing], edit rng: Rng) -> Scene? {
   }
 
   clues = clues_for(:fallen, squares, route) + clues_for(:standing, squares, route)
-  prove every clue in clues { squares.has(clue.square) }
 
   var scene = Scene { size: grade.size, start, finish, clues }
   _ = try deduce(scene, grade.look_ahead)
@@ -204,7 +202,6 @@ fn most_scattered_first(squares: [Square]) -> List<Square> {
 
   var ordered = List<Square>(), waiting = squares.map(square => (square, Int.max_value()))
   while waiting.find_max_by(((_, gap)) => gap) is some(i) {
-    invariant every square in ordered { squares.has(square) }
     invariant every entry in waiting { squares.has(entry.0) }
 
     (next, _) = waiting.remove(i)
@@ -223,8 +220,6 @@ fn thin_out(edit scene: Scene, fate: Fate, keep: Int, grade: Grade) {
   claim if has_room_for_each_clue(old scene) { has_room_for_each_clue(scene) }
 
   for i in reverse 0..scene.clues.size {
-    invariant if has_room_for_each_clue(old scene) { has_room_for_each_clue(scene) }
-
     if scene.clues[i].fate != fate { continue }
     if scene.squares(fate).size <= keep { return }
     clue = scene.clues.remove(i)

@@ -6,6 +6,9 @@
 // - the ends meet while something fallen is unexplained; or
 // - something fallen is cut off, so that each swing that would hit it has no way in or no way out.
 // Swings that are traced to see that something is cut off count toward the look-ahead too.
+// README.md says exactly what a look of N swings takes in, so keep it in step with this file.
+//
+// The parts hold the proof that it never guesses.
 part ways, routes
 
 import ./scene { Fate, Scene, is_possible_trip, obeys_the_rules }
@@ -30,7 +33,7 @@ pub fn deduce(scene: Scene, max_look_ahead: Int) -> Deduction? {
   var outward = List<Swing>(), homeward = List<Swing>(), look_ahead = 0
   spec blank = pencil
   while not pencil.is_joined() {
-    invariant pencil.has_both_ends()
+    // What's been penciled in so far is part of every way to solve the scene.
     invariant every way: List<Size> {
       if blank.is_finished_by(streets, way) { pencil.agrees_with(streets, outward, homeward, way) }
     }
@@ -166,8 +169,6 @@ fn Streets.add(edit self, take move: Move) {
   @leaving[move.before].push(@moves.size)
   @arriving[move.after].push(@moves.size)
   for at, victim in move.victims {
-    invariant @hitting.size == old @hitting.size
-    invariant every key in 0..@hitting.size { (old @hitting)[key].is_prefix_of(@hitting[key]) }
     invariant every done in move.victims[..at] { is_listed(@hitting, done, @moves.size) }
 
     @hitting[victim].push(@moves.size)
@@ -210,11 +211,7 @@ fn Pencil.draw(edit self, move: Move, direction: Direction) {
 
   if direction == :forward { @head = move.after } else { @tail = move.before }
   @is_used[move.destination(direction)] = true
-  for at, victim in move.victims {
-    invariant adds_hits(old @hit_counts, move.victims[..at], @hit_counts)
-
-    @hit_counts[victim] += 1
-  }
+  for victim in move.victims { @hit_counts[victim] += 1 }
 }
 
 fn Pencil.erase(edit self, move: Move, direction: Direction) {
@@ -222,11 +219,7 @@ fn Pencil.erase(edit self, move: Move, direction: Direction) {
 
   @is_used[move.destination(direction)] = @is_joined()
   if direction == :forward { @head = move.before } else { @tail = move.after }
-  for at, victim in move.victims {
-    invariant adds_hits(@hit_counts, move.victims[..at], old @hit_counts)
-
-    @hit_counts[victim] -= 1
-  }
+  for victim in move.victims { @hit_counts[victim] -= 1 }
 }
 
 // Finds the swing, at either end, that the shortest look shows to be the only one possible.
@@ -236,15 +229,12 @@ fn Pencil.easiest_step(edit self, streets: Streets, max_look_ahead: Int) -> Step
   claim if result is some(step) { @is_forced(streets, step.move, step.direction) }
 
   for look_ahead in 1..=max_look_ahead {
-    invariant self == old self
-
     for direction in Direction.all {
       invariant self == old self
 
       var plausible = List<Size>()
       moves = streets.moves_from(@tip(direction), direction)
       for at, move in moves {
-        invariant self == old self
         invariant every tried in moves[..at] {
           plausible.has(tried) or not (old self).can_finish_by(streets, tried, direction)
         }
@@ -292,8 +282,6 @@ fn Pencil.can_go_on(edit self, streets: Streets, direction: Direction, look: Int
   if look == 0 { return true }
   if not @has_way(streets, @tip(direction.opposite), direction.opposite, look) { return false }
   for victim in 0..@hit_counts.size {
-    invariant self == old self
-
     if @hit_counts[victim] == 0 and not @can_hit(streets, victim, look) { return false }
   }
 
@@ -313,12 +301,7 @@ fn Pencil.can_hit(edit self, streets: Streets, victim: Size, look: Int) -> Bool 
   claim self == old self
   claim if (old self).can_pass_over(streets, victim) { result }
 
-  for at, index in streets.hitting[victim] {
-    invariant self == old self
-    invariant every tried in streets.hitting[victim][..at] {
-      not (old self).can_pass_through(streets, tried)
-    }
-
+  for index in streets.hitting[victim] {
     move = streets.moves[index]
     if not @may_enter(move.before, :backward) or not @may_enter(move.after, :forward) { continue }
     used_before = replace(edit @is_used[move.before], true)
@@ -345,11 +328,7 @@ fn Pencil.has_way(
   claim if (old self).can_join(streets, place, direction) { result }
 
   if look == 0 or place == @tip(direction.opposite) { return true }
-  moves = streets.moves_from(place, direction)
-  for at, index in moves {
-    invariant self == old self
-    invariant every tried in moves[..at] { not (old self).can_join_by(streets, tried, direction) }
-
+  for index in streets.moves_from(place, direction) {
     next = streets.moves[index].destination(direction)
     if not @may_enter(next, direction) { continue }
     was_used = replace(edit @is_used[next], true)

@@ -12,17 +12,11 @@ spec fn phase(sofa: Sofa) -> Bool {
   (sofa.swinger.y == sofa.anchor.y) == ((sofa.swinger.x + sofa.swinger.y) % 4 == 0)
 }
 
-proof fn swing_keeps_step(scene: Scene, swing: Swing) {
-  require is_in_step(swing.before(), scene) and swing.is_quarter_circle_on(scene.size)
-  claim is_in_step(swing.after(), scene)
-}
-
+// This is why the solver can number a position by its middle square alone.
 proof fn place_fixes_sofa(scene: Scene, a: Sofa, b: Sofa) {
   require is_in_step(a, scene) and is_in_step(b, scene)
   require place_of(a, scene) == place_of(b, scene)
   claim a == b
-
-  prove a.middle() == b.middle() by { cases scene.size }
 }
 
 spec fn has_swings_from(swings: [Swing], sofa: Sofa, scene: Scene) -> Bool {
@@ -56,6 +50,7 @@ spec fn is_explored(scene: Scene, is_seen: [Bool], swings: [Swing], waiting: [So
     }
 }
 
+// One round of that search, which takes a sofa off the end of the waiting list.
 proof fn exploring(
   scene: Scene,
   is_seen: [Bool],
@@ -78,21 +73,13 @@ proof fn exploring(
   )
 
   prove is_in_step(sofa, scene) by { prove (waiting + [sofa])[waiting.size] == sofa }
-  prove has_swings_from(swings + onward, sofa, scene)
-  prove every other: Sofa {
-    if has_swings_from(swings, other, scene) { has_swings_from(swings + onward, other, scene) }
-  }
 
-  prove every swing in onward { is_in_step(swing.after(), scene) } by {
-    swing_keeps_step(scene, swing)
-  }
+  prove every swing in onward { is_in_step(swing.after(), scene) }
 
   prove every other: Sofa {
     if is_in_step(other, scene) and place_of(other, scene) == place_of(sofa, scene) {
       other == sofa
     }
-  } by {
-    place_fixes_sofa(scene, other, sofa)
   }
 }
 
@@ -117,6 +104,7 @@ spec fn Streets.has_move_for(self, swing: Swing, scene: Scene) -> Bool {
   any move in @moves { move.stands_for(swing, scene, squares_of(scene, :fallen)) }
 }
 
+// Whether the streets have a move for each swing of each route that obeys the rules.
 spec fn Streets.has_every_move(self, scene: Scene) -> Bool {
   opaque
   every route: List<Swing> {
@@ -132,10 +120,7 @@ proof fn trip_keeps_step(scene: Scene, route: List<Swing>, count: Size) {
     and count <= route.size
   claim is_in_step(scene.sofa_after(route, count), scene)
 
-  if count > 0 {
-    trip_keeps_step(scene, route, count - 1)
-    swing_keeps_step(scene, route[count - 1])
-  }
+  if count > 0 { trip_keeps_step(scene, route, count - 1) }
 }
 
 proof fn trip_is_listed(scene: Scene, swings: [Swing], route: List<Swing>, k: Size) {
@@ -143,7 +128,6 @@ proof fn trip_is_listed(scene: Scene, swings: [Swing], route: List<Swing>, k: Si
   claim swings.has(route[k])
 
   if k > 0 { trip_is_listed(scene, swings, route, k - 1) }
-  prove has_swings_from(swings, route[k].before(), scene)
 }
 
 proof fn no_move_is_missing(scene: Scene, streets: Streets, swings: [Swing]) {
@@ -161,7 +145,6 @@ proof fn no_move_is_missing(scene: Scene, streets: Streets, swings: [Swing]) {
   } by {
     prove every k in 0..route.size { streets.has_move_for(route[k], scene) } by {
       trip_is_listed(scene, swings, route, k)
-      prove spares(route[k], squares_of(scene, :standing))
     }
   }
 }
@@ -190,6 +173,7 @@ spec fn Pencil.is_blank(self, scene: Scene, streets: Streets) -> Bool {
     and @hit_counts.size == squares_of(scene, :fallen).size
 }
 
+// A route never comes back to a position, so its way never comes back to a place.
 proof fn places_differ(scene: Scene, route: List<Swing>, earlier: Size, later: Size) {
   require scene.start.is_on_a_street(scene.size) and obeys_the_rules(scene, route)
   require earlier <= later < route.size
@@ -198,7 +182,6 @@ proof fn places_differ(scene: Scene, route: List<Swing>, earlier: Size, later: S
   trip_keeps_step(scene, route, earlier)
   trip_keeps_step(scene, route, later + 1)
   (a, b) = (route[earlier].before(), route[later].after())
-  prove a == scene.sofa_after(route, earlier) and not b.lies_like(a)
   if place_of(a, scene) == place_of(b, scene) { place_fixes_sofa(scene, a, b) }
 }
 
@@ -213,7 +196,6 @@ proof fn route_is_a_way(
   require blank.is_blank(scene, streets) and streets.spells(scene, way, route)
   claim streets.is_way(blank.is_used, blank.head, blank.tail, way)
 
-  prove place_of(scene.sofa_after(route, route.size), scene) == blank.tail
   prove every later in 0..way.size {
     every earlier in 0..=later {
       streets.moves[way[earlier]].before != streets.moves[way[later]].after
@@ -222,15 +204,7 @@ proof fn route_is_a_way(
     places_differ(scene, route, earlier, later)
   }
 
-  if way.size > 0 {
-    prove streets.moves[way[0]].before == blank.head
-    prove streets.moves[way[way.size - 1]].after == blank.tail
-    prove every k in 1..way.size {
-      streets.moves[way[k]].before == streets.moves[way[k - 1]].after
-    }
-
-    prove every k in 1..way.size { is_free(blank.is_used, streets.moves[way[k]].before) }
-  }
+  if way.size > 0 { prove streets.moves[way[way.size - 1]].after == blank.tail }
 }
 
 proof fn route_hits_everything(
@@ -251,6 +225,7 @@ proof fn route_hits_everything(
   }
 }
 
+// Whether the way begins and ends with the swings that are drawn, and its middle fills the gap.
 spec fn Pencil.agrees_with(
   self,
   streets: Streets,
@@ -288,14 +263,6 @@ proof fn forced_move_agrees(
         :backward => drawn.agrees_with(streets, outward, homeward + [swing], way)
       }
     }
-  } by {
-    gap = way[outward.size..way.size - homeward.size]
-    prove goes_by(gap, index, direction)
-    rest_finishes(streets, pencil, drawn, index, direction, gap)
-    prove rest_of(gap, direction) == match direction {
-      :forward => way[outward.size + 1..way.size - homeward.size]
-      :backward => way[outward.size..way.size - homeward.size - 1]
-    }
   }
 }
 
@@ -311,17 +278,9 @@ proof fn joined_pencil_is_the_way(
   claim every k in 0..way.size {
     streets.swing_of(way[k]) == (outward + homeward.reversed())[k]
   }
-
-  next_move_is_open(
-    streets,
-    pencil,
-    pencil.head,
-    :forward,
-    way[outward.size..way.size - homeward.size],
-  )
-  prove every k in outward.size..way.size { streets.swing_of(way[k]) == homeward[way.size - 1 - k] }
 }
 
+// Once the ends have met there's no gap left, so a route can only be what's drawn.
 proof fn only_route(
   scene: Scene,
   streets: Streets,

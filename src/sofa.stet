@@ -130,25 +130,12 @@ pub proof fn sweep_is_a_quarter_disc(swing: Swing, size: MapSize, square: Square
   prove along % 2 == 0
     and out % 2 == 0
     and swing.sweeps(square) == (0 <= along <= 4 and 0 <= out <= 4 and along + out < 8)
-  quarter_disc(along, out)
 }
 
 // Whether the square with this middle has its nearest point in the quarter disc.
 spec fn reaches_into_disc(along: Int, out: Int) -> Bool {
   (near_along, near_out) = (max(along - 1, 0), max(out - 1, 0))
   along >= 0 and out >= 0 and near_along * near_along + near_out * near_out <= 4 * 4
-}
-
-proof fn quarter_disc(along: Int, out: Int) {
-  require along % 2 == 0 and out % 2 == 0
-  claim reaches_into_disc(along, out) == (0 <= along <= 4 and 0 <= out <= 4 and along + out < 8)
-
-  if 0 <= along <= 4 and 0 <= out <= 4 {
-    prove reaches_into_disc(along, out) == (along + out < 8) by {
-      cases along
-      cases out
-    }
-  }
 }
 
 // How far the square's middle is from the anchor, in the direction of a rider two squares away.
@@ -160,6 +147,4 @@ spec fn half_squares_toward(rider: Square, anchor: Square, square: Square) -> In
 pub proof fn position_is_the_squares_covered(a: Sofa, b: Sofa, size: MapSize) {
   require a.is_on_a_street(size) and b.is_on_a_street(size)
   claim a.lies_like(b) == every square: Square { a.covers(square) == b.covers(square) }
-
-  prove a.covers(a.swinger) and a.covers(a.anchor) and b.covers(b.swinger) and b.covers(b.anchor)
 }

@@ -37,11 +37,6 @@ proof fn swing_keeps_its_rider(swing: Swing, start: Sofa, size: MapSize) {
   require swing.before().is_on_a_street(size) and swing.is_quarter_circle_on(size)
   claim rider_on(swing.to, start) == rider_on(swing.from, start)
   claim rider_on(swing.anchor, start) != rider_on(swing.from, start)
-
-  prove every square in [swing.from, swing.anchor, swing.to] {
-    (rider_on(square, start) == :pinkerton)
-      == ((square.x + square.y) % 4 == (start.swinger.x + start.swinger.y) % 4)
-  }
 }
 
 // Where a map is on the page.

@@ -164,20 +164,6 @@ proof fn way_splits(
   claim streets.is_way(marked, streets.moves[way[k]].after, to, way[k + 1..])
 }
 
-proof fn moves_are_open(
-  streets: Streets,
-  is_used: [Bool],
-  from: Place,
-  to: Place,
-  way: [Size],
-  k: Int,
-) {
-  require streets.is_way(is_used, from, to, way) and 0 <= k < way.size
-  claim way[k] < streets.moves.size
-  claim streets.moves[way[k]].before == from or is_free(is_used, streets.moves[way[k]].before)
-  claim streets.moves[way[k]].after == to or is_free(is_used, streets.moves[way[k]].after)
-}
-
 proof fn next_move_is_open(
   streets: Streets,
   pencil: Pencil,
@@ -233,8 +219,6 @@ proof fn rest_finishes(
   require pencil.is_finished_by(streets, way) and goes_by(way, index, direction)
   require index < streets.moves.size and drawn.extends(pencil, streets.moves[index], direction)
   claim drawn.is_finished_by(streets, rest_of(way, direction))
-
-  rest_joins(streets, pencil, drawn, pencil.tip(direction), index, direction, way)
 }
 
 proof fn joins_by_its_next_move(
@@ -248,10 +232,8 @@ proof fn joins_by_its_next_move(
   claim streets.exits(place, direction).has(next_move(way, direction))
   claim pencil.can_join_by(streets, next_move(way, direction), direction)
 
-  next_move_is_open(streets, pencil, place, direction, way)
   index = next_move(way, direction)
   move = streets.moves[index]
-  prove rest_of(way, direction).size <= way.size
   prove every marked: Pencil {
     if marked.head == pencil.head
         and marked.tail == pencil.tail
@@ -274,9 +256,7 @@ proof fn finishes_by_its_next_move(
     and streets.exits(pencil.tip(direction), direction).has(next_move(way, direction))
   claim pencil.can_finish_by(streets, next_move(way, direction), direction)
 
-  next_move_is_open(streets, pencil, pencil.tip(direction), direction, way)
   index = next_move(way, direction)
-  prove rest_of(way, direction).size <= way.size
   prove every drawn: Pencil {
     if drawn.extends(pencil, streets.moves[index], direction) { drawn.can_finish(streets) }
   } by {
@@ -288,7 +268,6 @@ proof fn passes_through_each_move(streets: Streets, pencil: Pencil, way: List<Si
   require streets.is_way(pencil.is_used, pencil.head, pencil.tail, way) and 0 <= k < way.size
   claim pencil.can_pass_through(streets, way[k])
 
-  moves_are_open(streets, pencil.is_used, pencil.head, pencil.tail, way, k)
   move = streets.moves[way[k]]
   prove every marked: Pencil {
     if marked.head == pencil.head
@@ -299,8 +278,6 @@ proof fn passes_through_each_move(streets: Streets, pencil: Pencil, way: List<Si
     }
   } by {
     way_splits(streets, pencil.is_used, marked.is_used, pencil.head, pencil.tail, way, k)
-    prove marked.joins(streets, move.before, :backward, way[..k])
-    prove marked.joins(streets, move.after, :forward, way[k + 1..])
   }
 }
 
