@@ -47,11 +47,19 @@ test "a plain model of reasoning needs exactly the grade's look-ahead too" {
   expect not plain_reasoning.is_solvable(scene, grade.look_ahead - 1)
 }
 
-test "easy trips come in each of the lengths that README.md gives" {
+test "each grade's puzzles have all of README.md's lengths and no others, and none is a maze" {
   set_time_limit(120s)
+  (grade, shortest) =
+    each((Grade.easy, 12), (Grade.medium, 18), (Grade.hard, 24), (Grade.fiendish, 28))
   var lengths = Set<Int>()
-  for seed in 0..60 { lengths.add(generated(:easy, seed).answer.size) }
-  expect lengths.keys().sorted() == [12, 13, 14, 15, 16]
+  for seed in 0..if grade == :easy { 60 } else { 16 } {
+    puzzle = generated(grade, seed)
+    lengths.add(puzzle.answer.size - shortest)
+    expect Puzzle.verify(puzzle.scene.without_casualties(), puzzle.answer) is none
+    expect Set.of(puzzle.scene.clues.map(clue => clue.square)).size == puzzle.scene.clues.size
+  }
+
+  expect lengths.keys().sorted() == [0, 1, 2, 3, 4]
 }
 
 test "a puzzle that its standing things settle is only a maze" {
