@@ -9,6 +9,9 @@
 - **May the wedding cake be a hint?** The spec calls it miraculously intact, so it's put where the
   sofa just missed, which takes the answer. That tells a regular solver that some swing crossed one
   of the blocks beside it. Placing it at random would end that, and the miracle with it.
+- **What counts as looking N swings ahead?** The spec doesn't say. Here it's following a swing, from
+  either end, for up to N swings counting itself, until it's stuck, the other end is stuck, something
+  fallen is cut off, or the ends meet too soon. README.md's "What counts as a look" has it exactly.
 - **What is "an earlier position"?** The same three squares, whichever way round. The riders may
   revisit a crossing, and the sofa may sweep a square again.
 
