@@ -11,6 +11,11 @@ pub fn Scene.squares(self, fate: Fate) -> List<Square> {
 
 // The scene as it would be if everything fallen had been cleared away.
 pub fn Scene.without_casualties(self) -> Scene {
+  claim result.size == @size and result.start == @start and result.finish == @finish
+  claim every clue: Clue {
+    result.clues.has(clue) == (@clues.has(clue) and clue.fate != :fallen)
+  }
+
   Scene { ..self, clues: @clues.filter(clue => clue.fate == :standing) }
 }
 
