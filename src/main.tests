@@ -1,5 +1,5 @@
 // These tests run the real main on a simulated machine.
-import server/scenarios { CommandResult, read_file, run_command }
+import server/scenarios { CommandResult, read_file, run_command, start_command }
 
 fn with_tool(scene: fn()) {
   scenarios.run(main, autostart: false, files: [("taken", "")], scene)
@@ -29,5 +29,15 @@ test "a folder that can't be made exits with 1" with scenarios {
   with_tool(() => {
     result = run_command("--grade easy --out taken")
     expect result.exit_code == 1 and result.stdout == "" and result.stderr.starts_with("sofa: ")
+  })
+}
+
+test "both pages are saved even if nobody reads their names" with scenarios {
+  with_tool(() => {
+    tool = start_command("--grade easy --case 7")
+    tool.close_output()
+    expect tool.wait_for_exit(10s) == 141
+    expect read_file("sofa-easy-7.svg") is not none
+    expect read_file("sofa-easy-7-answer.svg") is not none
   })
 }
