@@ -41,3 +41,20 @@ test "both pages are saved even if nobody reads their names" with scenarios {
     expect read_file("sofa-easy-7-answer.svg") is not none
   })
 }
+
+test "whatever stops a run, a sheet has its answer, and nothing is named until both are saved"
+    with scenarios {
+  set_time_limit(120s)
+  with_tool(() => {
+    _ = run_command("--grade easy --case 7 --out whole")
+    result = simulate(() => run_command("--grade easy --case 7"))
+    [sheet, answer] = ["sofa-easy-7.svg", "sofa-easy-7-answer.svg"].map(name => {
+      saved = read_file(name)
+      expect saved is none or saved == read_file("whole/{name}")
+      saved is not none
+    }) else panic("there are two pages")
+
+    if sheet { expect answer }
+    if result.exit_code == 0 or result.stdout != "" { expect sheet and answer }
+  })
+}
