@@ -22,8 +22,8 @@
 2. No other route does that.
 3. I never have to guess, and the grade tells me how far ahead I have to look.
 4. I can always tell which square a thing is in, and whether it has fallen.
-5. The answer page belongs to my puzzle. Each rider's track is in one ink, and the report lists every
-   casualty once, in the order that they fell.
+5. My puzzle has an answer page, which belongs to it. Each rider's track is in one ink, and the
+   report lists every casualty once, in the order that they fell.
 6. The puzzle page doesn't give the answer away.
 
 ## Other rules
@@ -41,4 +41,5 @@
 - A map has at most 24 things, of which at most 14 have fallen.
 - A casualty is reported at the first swing that hits it, against the rider who was swinging. Within
   a swing, casualties are in the order that the sofa comes round to the middles of their squares.
+- A run that's cut short may leave the answer page alone. It prints no name until both are saved.
 - A case number is from 0 to 999,999,999,999, and a random one is below a million.

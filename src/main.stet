@@ -4,7 +4,6 @@ import random
 import ./answer_page { answer_page }
 import ./generator { Grade }
 import ./incident { Incident }
-import ./press { Page }
 import ./puzzle_page { puzzle_page }
 import ./report { Report }
 
@@ -32,15 +31,18 @@ fn main() -> u8 {
 
 fn write_case(folder: Path, incident: Incident) {
   var rng = random.new(incident.number)
+  report = Report.on(incident, edit rng)
   sheet = puzzle_page(incident.grade, incident.number, incident.puzzle.scene, incident.exhibits)
-  answer = answer_page(incident, Report.on(incident, edit rng))
+    .svg(edit rng)
+  answer = answer_page(incident, report).svg(edit rng)
   name = "sofa-{incident.grade.name}-{incident.number}"
-  io.make_folders(folder)
-  save_page("{folder}/{name}.svg", sheet, edit rng)
-  save_page("{folder}/{name}-answer.svg", answer, edit rng)
-}
+  sheet_path: Path = "{folder}/{name}.svg"
+  answer_path: Path = "{folder}/{name}-answer.svg"
 
-fn save_page(path: Path, page: Page, edit rng: random.Rng) {
-  io.save(path, page.svg(edit rng))
-  Console.print("{path}")
+  // The answer goes first, so that a run that's cut short never leaves a sheet without one. The
+  // names come last, since printing to a closed pipe ends the program.
+  io.make_folders(folder)
+  io.save(answer_path, answer)
+  io.save(sheet_path, sheet)
+  for path in [sheet_path, answer_path] { Console.print("{path}") }
 }
