@@ -169,3 +169,9 @@ first = run()
 number = re.fullmatch(r"\./sofa-medium-(\d+)\.svg", first[0])[1]
 for path, again in zip(first, run("--case", number, "--out", "again"), strict=True):
     assert open(path, "rb").read() == open(again, "rb").read(), path
+
+# The names that it prints are the files' own, even in a folder whose name isn't UTF-8.
+command = [os.environ["PROGRAM"], "--grade", "easy", "--case", "7", "--out", b"caf\xe9"]
+printed = subprocess.run(command, check=True, capture_output=True).stdout.splitlines()
+assert printed == [b"caf\xe9/sofa-easy-7.svg", b"caf\xe9/sofa-easy-7-answer.svg"], printed
+assert all(os.path.isfile(path) for path in printed), printed
