@@ -1,6 +1,7 @@
 import cli
 import io
 import random
+import system
 import ./answer_page { answer_page }
 import ./generator { Grade }
 import ./incident { Incident }
@@ -44,5 +45,10 @@ fn write_case(folder: Path, incident: Incident) {
   io.make_folders(folder)
   io.save(answer_path, answer)
   io.save(sheet_path, sheet)
-  for path in [sheet_path, answer_path] { Console.print("{path}") }
+  for path in [sheet_path, answer_path] { print_name(path) }
+}
+
+// A name that isn't UTF-8 has escapes in its text, so this prints the system's own bytes.
+fn print_name(path: Path) {
+  Stdout.write(concat([system.raw_path(path.display()).bytes(), "\n"]))
 }
