@@ -1,6 +1,7 @@
 import random
 import ./generator { Grade, most_casualties }
 import ./map_reading { areas, arrowheads, bounds_of, distance, lettering, maps_on }
+import ./overprinting { illegible }
 import ./press { Ink }
 import ./proofreading { overflowing, wording }
 
@@ -122,4 +123,9 @@ test "the longest report fits the paper" {
   }
 
   expect overflowing(answer_page(incident, longest)) == []
+}
+
+// Two tracks run along START in the first case, and one along each side of END in the second.
+test "START and END can be read where tracks run along the sofa" {
+  expect illegible(printed(Incident(:easy, each(0, 236)))) == []
 }

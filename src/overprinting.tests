@@ -1,0 +1,153 @@
+// Finds what shows at a spot once every mark has been printed, for tests of whether one mark hides
+// another. It takes the plates to be in register, and ignores their grain.
+import ./figure { Bounds, Figure, Point, point }
+import ./map_reading { bounds_of, distance, maps_on, outline }
+import ./press { Font, Ink, Mark, Page }
+
+// The words on a page's maps that something is printed over, or that have no plain background.
+pub fn illegible(page: Page) -> List<Text> {
+  maps = maps_on(page)
+  plates = Plates.of(page)
+  var found = List<Text>()
+  for index, mark in page.marks {
+    :words(text, baseline, font) = mark.shape else continue
+    if not maps.any(map => map.holds(baseline)) { continue }
+    spots = letter_spots(text, baseline, font)
+    is_clear = Ink.all.all(ink => {
+      tops = spots.map(spot => plates.top_at(spot, ink))
+      tops.all(top => (top?.index else 0) < index)
+        and tops.all(top => (top?.coverage else 0.0) == (tops[0]?.coverage else 0.0))
+    })
+
+    if not is_clear { found.push(text) }
+  }
+
+  found
+}
+
+// Spots all over a centered word. In bold Helvetica, a map's letters and digits are 0.72 of the
+// font's size tall. The letters are at most as wide as that, and the digits are 0.56 wide.
+fn letter_spots(text: Str, baseline: Point, font: Font) -> List<Point> {
+  require font.alignment == :middle
+
+  letter_width = if text[0].is_digit() { 0.56 } else { 0.72 }
+  var spots = List<Point>()
+  for across in -3 * text.size..=3 * text.size {
+    for up in 0..=6 {
+      offset = point(letter_width * F64(across), 0.72 * F64(-up)).times(font.size / 6.0)
+      spots.push(baseline.plus(offset.rotated(F64(font.degrees))))
+    }
+  }
+
+  spots
+}
+
+// A mark other than words, as runs of short straight lines. `index` is its place among the marks.
+pub data Patch {
+  index: Int,
+  ink: Ink,
+  coverage: F64,
+  runs: List<List<Point>>,
+  bounds: Bounds,
+  is_area: Bool,
+  half_width: F64,
+}
+
+pub type Plates { patches: List<Patch> }
+
+pub fn Plates.of(page: Page) -> Plates {
+  var patches = List<Patch>()
+  for index, mark in page.marks {
+    if patch_of(index, mark) is some(patch) { patches.push(patch) }
+  }
+
+  Plates { patches }
+}
+
+// The last mark on this ink's plate that covers the spot.
+pub fn Plates.top_at(self, spot: Point, ink: Ink) -> read Patch? {
+  @patches.last_where(patch => patch.ink == ink and patch.covers(spot))
+}
+
+fn patch_of(index: Int, mark: Mark) -> Patch? {
+  (figure, half_width) = match mark.shape {
+    :fill(figure) => (figure, 0.0)
+    :line(figure, width) | :dashes(figure, width) => (figure, width / 2.0)
+    :words(_, _, _) => return none
+  }
+
+  Patch {
+    index,
+    ink: mark.ink,
+    coverage: mark.coverage,
+    runs: straightened(figure),
+    bounds: bounds_of(figure),
+    is_area: mark.shape is :fill(_),
+    half_width,
+  }
+}
+
+fn Patch.covers(self, spot: Point) -> Bool {
+  reach = @half_width
+  if not (@bounds.low.x - reach <= spot.x <= @bounds.high.x + reach) { return false }
+  if not (@bounds.low.y - reach <= spot.y <= @bounds.high.y + reach) { return false }
+  if @is_area { return @runs.any(run => encloses(run, spot)) }
+  for run in @runs {
+    for i in 1..run.size {
+      if distance_to_line(spot, run[i - 1], run[i]) <= reach { return true }
+    }
+  }
+
+  false
+}
+
+fn encloses(corners: [Point], spot: Point) -> Bool {
+  var is_inside = false
+  for i, a in corners {
+    b = corners[(i + 1) % corners.size]
+    if (a.y > spot.y) == (b.y > spot.y) { continue }
+    if spot.x < a.x + (spot.y - a.y) / (b.y - a.y) * (b.x - a.x) { is_inside = not is_inside }
+  }
+
+  is_inside
+}
+
+fn distance_to_line(spot: Point, from: Point, to: Point) -> F64 {
+  if from == to { return distance(spot, from) }
+  (line, offset) = (to.minus(from), spot.minus(from))
+  share = (offset.x * line.x + offset.y * line.y) / (line.x * line.x + line.y * line.y)
+  distance(spot, from.plus(line.times(share.clamp(0.0, 1.0))))
+}
+
+fn straightened(figure: Figure) -> List<List<Point>> {
+  points = figure.points()
+  var runs = List<List<Point>>(), next = 0
+  for command in outline(figure).chars {
+    if command == 'M' { runs.push([]) }
+    edit run = runs[runs.size - 1]
+    match command {
+      'Z' => run.push(run[0])
+      'M' | 'L' => {
+        run.push(points[next])
+        next += 1
+      }
+      else => {
+        count = if command == 'Q' { 2 } else { 3 }
+        for step in 1..=24 {
+          run.push(on_curve(points[next - 1..next + count], F64(step) / 24.0))
+        }
+
+        next += count
+      }
+    }
+  }
+
+  runs
+}
+
+fn on_curve(controls: [Point], share: F64) -> Point {
+  if controls is [only] { return only }
+  on_curve(controls[..controls.size - 1], share)
+    .times(1.0 - share)
+    .plus(on_curve(controls[1..], share).times(share))
+}
