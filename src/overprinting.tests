@@ -1,7 +1,8 @@
 // Finds what shows at a spot once every mark has been printed, for tests of whether one mark hides
 // another. It takes the plates to be in register, and ignores their grain.
+import ./artwork { Cell }
 import ./figure { Bounds, Figure, Point, point }
-import ./map_reading { bounds_of, distance, maps_on, outline }
+import ./map_reading { bounds_of, distance, maps_on, outline, sightings }
 import ./press { Font, Ink, Mark, Page }
 
 // The words on a page's maps that something is printed over, or that have no plain background.
@@ -42,8 +43,59 @@ fn letter_spots(text: Str, baseline: Point, font: Font) -> List<Point> {
   spots
 }
 
+// The names of the squares where an arrowhead has a barb under something else. Any triangle counts
+// as an arrowhead.
+pub fn buried_arrowheads(page: Page) -> List<Text> {
+  map = maps_on(page)[0]
+  plates = Plates.of(page)
+  plates.patches.filter_map(patch => {
+    if not patch.is_area or patch.coverage == 0.0 { return none }
+    [tip, left, right, _] = patch.runs[0] else return none
+    middle = tip.plus(left).plus(right).times(1.0 / 3.0)
+    barbs = [left, right].map(corner => corner.times(0.8).plus(middle.times(0.2)))
+    if barbs.all(barb => plates.top_at(barb, patch.ink)?.index == patch.index) { return none }
+    map.name_at(middle)
+  })
+}
+
+// The names of the squares where a standing thing has a mark from another square on it, or where a
+// fallen one's burst shows fewer than a third of its twelve points.
+pub fn buried_things(page: Page) -> List<Text> {
+  map = maps_on(page)[0]
+  plates = Plates.of(page)
+  sightings(page).filter(thing => map.holds(thing.at)).filter_map(thing => {
+    (column, row) = map.cell_at(thing.at)
+    cell = Cell { center: map.center(column, row), width: map.pitch() }
+    shows = match thing.fate {
+      :standing => plates.has_to_itself(cell)
+      :fallen => plates.burst_points_in(cell) >= 4
+    }
+
+    if shows { none } else { map.name_at(thing.at) }
+  })
+}
+
+// Whether each mark that shows in the middle of the cell stays inside it.
+fn Plates.has_to_itself(self, cell: Cell) -> Bool {
+  spots = List.filled_by(81, i => point(F64(10 + i % 9 * 10), F64(10 + i / 9 * 10)))
+  spots.all(spot => Ink.all.all(ink => {
+    top = @top_at(cell.placement().apply(spot), ink) else return true
+    [top.bounds.low, top.bounds.high].all(corner => {
+      offset = corner.minus(cell.center)
+      max(offset.x.abs(), offset.y.abs()) < cell.width / 2.0
+    })
+  }))
+}
+
+fn Plates.burst_points_in(self, cell: Cell) -> Int {
+  spots = List.filled_by(12, i => point(0.4 * cell.width, 0.0).rotated(30.0 * F64(i)))
+  spots.count(spot => {
+    @top_at(cell.center.plus(spot), :pink) is some(top) and top.is_area and top.runs[0].size == 25
+  })
+}
+
 // A mark other than words, as runs of short straight lines. `index` is its place among the marks.
-pub data Patch {
+data Patch {
   index: Int,
   ink: Ink,
   coverage: F64,
@@ -53,9 +105,9 @@ pub data Patch {
   half_width: F64,
 }
 
-pub type Plates { patches: List<Patch> }
+type Plates { patches: List<Patch> }
 
-pub fn Plates.of(page: Page) -> Plates {
+fn Plates.of(page: Page) -> Plates {
   var patches = List<Patch>()
   for index, mark in page.marks {
     if patch_of(index, mark) is some(patch) { patches.push(patch) }
@@ -65,7 +117,7 @@ pub fn Plates.of(page: Page) -> Plates {
 }
 
 // The last mark on this ink's plate that covers the spot.
-pub fn Plates.top_at(self, spot: Point, ink: Ink) -> read Patch? {
+fn Plates.top_at(self, spot: Point, ink: Ink) -> read Patch? {
   @patches.last_where(patch => patch.ink == ink and patch.covers(spot))
 }
 

@@ -3,6 +3,7 @@ import ./answer_page { answer_page }
 import ./generator { Grade }
 import ./incident { Incident }
 import ./map_reading { areas, bounds_of, maps_on, sightings }
+import ./overprinting { buried_arrowheads, buried_things, illegible }
 import ./proofreading { wording }
 import ./puzzle_page { puzzle_page }
 import ./report { Report }
@@ -111,4 +112,24 @@ test "both pages carry the case's number and its grade, in words and in pips" {
     expect wording(page).contains(" {name} Case 31 ")
     expect areas(page, :blue, "MCCCCZ").count(pip => bounds_of(pip).high.y < 26.0) == pips
   }
+}
+
+test "every word on every map is clear of all other marks" (grade: Grade, number: u32) {
+  set_time_limit(120s)
+  for page in both_pages(Incident(grade, number)) { expect illegible(page) == [] }
+}
+
+test "no mark hides which way an arrow points" (grade: Grade, number: u32) {
+  set_time_limit(120s)
+  incident = Incident(grade, number)
+  var rng = random.new(number)
+  report = Report.on(incident, edit rng)
+
+  // Some things have triangles in them, so leave them out.
+  expect buried_arrowheads(answer_page(Incident { ..incident, exhibits: [] }, report)) == []
+}
+
+test "no mark hides whether a thing has fallen" (grade: Grade, number: u32) {
+  set_time_limit(120s)
+  for page in both_pages(Incident(grade, number)) { expect buried_things(page) == [] }
 }
