@@ -36,6 +36,8 @@
 - The melon stall and the policeman always fall. The wedding cake always stands on a crossing that a
   swing just missed, and no standing thing was just missed more often. Which square every other
   thing gets, and which way it falls, is left to chance.
+- On the answer page, tracks run over fallen things and may hide most of a drawing. They leave its
+  burst, and every word on the map, clear enough to read.
 - The things are written into the sheet's SVG in reading order.
 - The standing things alone never settle the route. Some clues may be redundant.
 - A map has at most 24 things, of which at most 14 have fallen.

@@ -6,7 +6,7 @@ import ./layout { draw_masthead, margin, text_width, write_paragraph }
 import ./press { Font, Page }
 import ./puzzle { Puzzle }
 import ./report { Report }
-import ./street_map { Grid, Rider, draw_map, draw_rider, draw_riders, rider_on }
+import ./street_map { Grid, Rider, draw_map, draw_rider, draw_riders, label_ends, rider_on }
 import ./tracks { draw_route }
 
 const heading = "Accident Report"
@@ -21,6 +21,7 @@ pub fn answer_page(incident: Incident, report: Report) -> Page {
   draw_map(edit page, grid, scene, incident.exhibits)
   draw_route(edit page, grid, scene.start, incident.puzzle.answer)
   draw_riders(edit page, grid, scene)
+  label_ends(edit page, grid, scene)
   for rider in Rider.all { list_stops(edit page, rider, incident.puzzle) }
   type_report(edit page, report)
   page

@@ -9,7 +9,10 @@ import ./layout { draw_masthead, margin, text_width, write_paragraph }
 import ./press { Font, Page }
 import ./scene { Fate, Scene }
 import ./sofa { Square, Swing, all_squares }
-import ./street_map { Grid, draw_map, draw_rider, draw_riders, draw_sofa, draw_streets, rider_on }
+import ./street_map {
+  Grid, draw_map, draw_rider, draw_riders, draw_sofa, draw_streets, label_ends, label_seat,
+  rider_on,
+}
 import ./tracks { draw_sweep, draw_track }
 
 const heading = "Which Way the Sofa Went"
@@ -29,6 +32,7 @@ pub fn puzzle_page(grade: Grade, number: Int, scene: Scene, exhibits: [Exhibit])
   grid = Grid { corner: point(22.0, 47.0), width: 166.0, size: scene.size }
   draw_map(edit page, grid, scene, exhibits)
   draw_riders(edit page, grid, scene)
+  label_ends(edit page, grid, scene)
   draw_sample_swing(edit page)
   write_rules(edit page, grade, scene)
   draw_key(edit page)
@@ -74,7 +78,8 @@ fn draw_sample_swing(edit page: Page) {
     draw_thing(edit page, Thing.wedding_cake.drawing(), :standing, :left, grid.cell(square))
   }
 
-  draw_sofa(edit page, grid, swing.before(), "SOFA")
+  draw_sofa(edit page, grid, swing.before())
+  label_seat(edit page, grid, swing.before(), "SOFA")
   draw_track(edit page, grid, swing, :pinkerton)
   draw_rider(edit page, :pinkerton, grid.cell(swing.from))
   draw_rider(edit page, :bluett, grid.cell(swing.anchor))

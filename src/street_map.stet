@@ -69,7 +69,14 @@ pub fn draw_map(edit page: Page, grid: Grid, scene: Scene, exhibits: [Exhibit]) 
   }
 
   draw_finish(edit page, grid, scene.finish)
-  draw_sofa(edit page, grid, scene.start, "START")
+  draw_sofa(edit page, grid, scene.start)
+}
+
+// These go on after any tracks. A track along the sofa bends away from its middle, which leaves
+// room there for END. START is too long for that, so it's on the side that's off the streets.
+pub fn label_ends(edit page: Page, grid: Grid, scene: Scene) {
+  label_seat(edit page, grid, scene.start, "START")
+  write_along(edit page, scene.finish, "END", grid.center(scene.finish.middle()), grid.pitch())
 }
 
 // The riders stand at the start, and a wheel shows where each of them ended up.
@@ -140,28 +147,33 @@ fn heading(sofa: Sofa) -> Int {
   if sofa.swinger.y == sofa.anchor.y { 0 } else { -90 }
 }
 
+// The seat faces down or right, but at an edge of the map it always faces out.
 fn sofa_placement(grid: Grid, sofa: Sofa) -> Placement {
+  is_turned_round = sofa.middle().x == 0 or sofa.middle().y == 0
   Placement {
     to: grid.center(sofa.middle()),
     scale: grid.pitch() / 100.0,
-    degrees: F64(heading(sofa)),
+    degrees: F64(heading(sofa)) + if is_turned_round { 180.0 } else { 0.0 },
   }
 }
 
-fn label_sofa(edit page: Page, grid: Grid, sofa: Sofa, label: Str) {
-  font = Font { face: :bold, size: 0.28 * grid.pitch(), alignment: :middle, degrees: heading(sofa) }
-  page.write(label, sofa_placement(grid, sofa).apply(point(0.0, 20.0)), font)
+pub fn label_seat(edit page: Page, grid: Grid, sofa: Sofa, label: Str) {
+  seat = sofa_placement(grid, sofa).apply(point(0.0, 10.0))
+  write_along(edit page, sofa, label, seat, grid.pitch())
 }
 
-pub fn draw_sofa(edit page: Page, grid: Grid, sofa: Sofa, label: Str) {
+fn write_along(edit page: Page, sofa: Sofa, label: Str, center: Point, pitch: F64) {
+  font = Font { face: :bold, size: 0.24 * pitch, alignment: :middle, degrees: heading(sofa) }
+  page.write(label, center.plus(point(0.0, 0.36 * font.size).rotated(F64(font.degrees))), font)
+}
+
+pub fn draw_sofa(edit page: Page, grid: Grid, sofa: Sofa) {
   placement = sofa_placement(grid, sofa)
   page.cover(:pink, :fill(sofa_frame.placed(placement)))
   page.cover(:pink, :fill(sofa_seat.placed(placement)), 0.3)
   for figure in [sofa_frame, sofa_seat, sofa_seams] {
     page.print(:blue, :line(figure.placed(placement), 0.028 * grid.pitch()))
   }
-
-  label_sofa(edit page, grid, sofa, label)
 }
 
 fn draw_finish(edit page: Page, grid: Grid, sofa: Sofa) {
@@ -169,7 +181,6 @@ fn draw_finish(edit page: Page, grid: Grid, sofa: Sofa) {
   page.clear(:fill(sofa_frame.placed(placement)))
   page.print(:blue, :dashes(sofa_frame.placed(placement), 0.028 * grid.pitch()))
   page.print(:blue, :line(sofa_seat.placed(placement), 0.015 * grid.pitch()))
-  label_sofa(edit page, grid, sofa, "END")
 }
 
 const rider_limbs =

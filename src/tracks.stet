@@ -31,13 +31,14 @@ pub fn draw_route(edit page: Page, grid: Grid, start: Sofa, route: [Swing]) {
   }
 }
 
-// The wheel's path, with an arrowhead, in the rider's own ink.
+// The wheel's path, with an arrowhead, in the rider's own ink. The arrowhead comes just after the
+// swing's number, since further on it would be in the middle of the street, where a label may be.
 pub fn draw_track(edit page: Page, grid: Grid, swing: Swing, rider: Rider) {
   page.cover(rider.ink, :line(arc(grid, swing), 0.085 * grid.pitch()))
   arrowhead = polygon([
-    on_arc(grid, swing, 78.0),
-    on_arc(grid, swing, 68.0, reach: 1.075),
-    on_arc(grid, swing, 68.0, reach: 0.925),
+    on_arc(grid, swing, 64.0),
+    on_arc(grid, swing, 54.0, reach: 1.075),
+    on_arc(grid, swing, 54.0, reach: 0.925),
   ])
   page.cover(rider.ink, :fill(arrowhead))
 }
