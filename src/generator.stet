@@ -30,6 +30,9 @@ pub fn generate(grade: Grade, edit rng: Rng) -> Puzzle {
   claim ends_apart(result.scene.start, result.scene.finish)
   claim result.scene.clues.size <= 24 and result.scene.squares(:fallen).size <= 14
 
+  // The sheet says who swung last by which way round the finish is, which the rules leave open.
+  claim result.scene.finish == result.answer[result.answer.size - 1].after()
+
   // The standing things alone never settle the route.
   claim has_another_route(result.scene.without_casualties(), result.answer)
 

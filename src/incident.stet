@@ -4,7 +4,7 @@ import ./artwork { Lean }
 import ./furniture { Thing }
 import ./generator { Grade }
 import ./puzzle { Puzzle }
-import ./scene { Fate }
+import ./scene { Clue, Fate }
 import ./sofa { Square, Swing }
 
 pub data Exhibit { thing: Thing, square: Square, fate: Fate, lean: Lean }
@@ -13,6 +13,11 @@ pub data Incident { grade: Grade, number: Int, puzzle: Puzzle, exhibits: List<Ex
 // The same grade and number always give the same incident.
 pub fn Incident.new(grade: Grade, number: Int) -> Incident {
   claim is_in_reading_order(result.exhibits)
+
+  // The maps are drawn from the exhibits, so they have to be the clues that the proofs are about.
+  claim every clue: Clue {
+    result.puzzle.scene.clues.has(clue) == shows(result.exhibits, clue.square, clue.fate)
+  }
 
   var rng = random.stream(number, Int(grade))
   puzzle = generator.generate(grade, edit rng)
@@ -23,6 +28,10 @@ pub fn Incident.new(grade: Grade, number: Int) -> Incident {
 // The standing squares, from the one that most swings just missed. This order is all that the
 // furniture gets from the answer.
 fn narrowest_escape_first(puzzle: Puzzle) -> List<Square> {
+  claim every square: Square {
+    result.has(square) == puzzle.scene.clues.has(Clue { square, fate: :standing })
+  }
+
   puzzle.scene.squares(:standing)
     .sorted_by(square => -puzzle.answer.count(swing => swing.just_misses(square)))
 }
@@ -32,13 +41,20 @@ fn narrowest_escape_first(puzzle: Puzzle) -> List<Square> {
 // twice, so the report can speak of each by name.
 fn furnish(take fallen: List<Square>, standing: List<Square>, edit rng: Rng) -> List<Exhibit> {
   claim is_in_reading_order(result)
+  claim every square: Square { shows(result, square, :fallen) == (old fallen).has(square) }
+  claim every square: Square { shows(result, square, :standing) == standing.has(square) }
 
   rng.shuffle(edit fallen)
   var extras = Thing.all.filter(thing => thing is not :melon_stall | :policeman | :wedding_cake)
   rng.shuffle(edit extras)
 
   var exhibits = List<Exhibit>()
-  for fate in Fate.all {
+  for done, fate in Fate.all {
+    invariant every at: Square {
+      shows(exhibits, at, :fallen) == (done > 0 and fallen.has(at))
+        and shows(exhibits, at, :standing) == (done > 1 and standing.has(at))
+    }
+
     squares = if fate == :fallen { fallen } else { standing }
     regulars: List<Thing> = if fate == :fallen {
       [:melon_stall, :policeman]
@@ -46,7 +62,13 @@ fn furnish(take fallen: List<Square>, standing: List<Square>, edit rng: Rng) -> 
       [:wedding_cake]
     }
 
+    spec earlier = exhibits
     for i, square in squares {
+      invariant every at: Square, shown: Fate {
+        shows(exhibits, at, shown)
+          == (shows(earlier, at, shown) or (shown == fate and squares[..i].has(at)))
+      }
+
       thing = regulars.get(i) else extras.pop() else panic("there are more things than clues")
       exhibits.push(Exhibit {
         thing,
@@ -59,6 +81,10 @@ fn furnish(take fallen: List<Square>, standing: List<Square>, edit rng: Rng) -> 
 
   // In reading order, so that not even the order of the SVG's elements hints at the route.
   exhibits.sorted_by(exhibit => (exhibit.square.y, exhibit.square.x))
+}
+
+spec fn shows(exhibits: [Exhibit], square: Square, fate: Fate) -> Bool {
+  any exhibit in exhibits { exhibit.square == square and exhibit.fate == fate }
 }
 
 spec fn is_in_reading_order(exhibits: [Exhibit]) -> Bool {

@@ -6,6 +6,8 @@ pub data Clue { square: Square, fate: Fate }
 pub data Scene { size: MapSize, start: Sofa, finish: Sofa, clues: List<Clue> }
 
 pub fn Scene.squares(self, fate: Fate) -> List<Square> {
+  claim every square: Square { result.has(square) == @clues.has(Clue { square, fate }) }
+
   @clues.filter(clue => clue.fate == fate).map(clue => clue.square)
 }
 
