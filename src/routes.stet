@@ -300,13 +300,11 @@ proof fn only_route(
   } by {
     way = streets.way_of(scene, route)
     prove every swing in route { streets.has_move_for(swing, scene) }
-    prove streets.spells(scene, way, route)
     route_is_a_way(scene, streets, blank, route, way)
     prove every victim in 0..blank.hit_counts.size { streets.hits(way, victim) } by {
       route_hits_everything(scene, streets, route, way, victim)
     }
 
-    prove blank.is_finished_by(streets, way)
     joined_pencil_is_the_way(streets, pencil, outward, homeward, way)
   }
 }
