@@ -8,10 +8,19 @@
   The number of swings isn't given, and the route is unique without it.
 - **May the wedding cake be a hint?** The spec calls it miraculously intact, so it's put where the
   sofa just missed, which takes the answer. That tells a regular solver that some swing crossed one
-  of the blocks beside it. Placing it at random would end that, and the miracle with it.
+  of the blocks beside it. The grade doesn't count this hint, which shortened the look-ahead in 13 of
+  4,000 cases. Fiendish case 373 needs only 3 swings with it. Placing the cake at random would end
+  that, and the miracle with it. Or the generator could reject those puzzles, which would give their
+  case numbers new ones.
 - **What counts as looking N swings ahead?** The spec doesn't say. Here it's following a swing, from
   either end, for up to N swings counting itself, until it's stuck, the other end is stuck, something
   fallen is cut off, or the ends meet too soon. README.md's "What counts as a look" has it exactly.
+- **Within one swing, what falls first?** Here, whichever square's middle the sofa comes round to
+  first, since that's where things are drawn. Going by when it first enters a square would swap two
+  neighboring lines in about 1 report in 40, such as easy case 16's.
+- **Do the pages have to work outside a browser?** Here, no. The inks are overprinted by CSS's
+  `mix-blend-mode`, and a viewer that ignores it loses most of the pink, including the bursts and
+  Pinkerton's whole track. Masks would avoid that, but a printer may turn them into a bitmap.
 - **What is "an earlier position"?** The same three squares, whichever way round. The riders may
   revisit a crossing, and the sofa may sweep a square again.
 
