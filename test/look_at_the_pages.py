@@ -1,0 +1,41 @@
+#!/usr/bin/env python3
+"""Has Chromium draw saved pages, and checks their pixels. proofreader.js does the looking."""
+import html
+import json
+import os
+import re
+import shutil
+import subprocess
+import sys
+from pathlib import Path
+
+CHROMIUM = shutil.which("chromium") or shutil.which("chromium-browser")
+PROOFREADER = Path(__file__).with_name("proofreader.js").read_text()
+
+
+def chromium(*options):
+    # It only opens this test's own files, and its sandbox won't start for root.
+    command = [CHROMIUM, "--headless", "--no-sandbox", "--user-data-dir=profile", *options]
+    return subprocess.run(command, check=True, capture_output=True, text=True, timeout=120).stdout
+
+
+def pages(grade, case):
+    command = [os.environ["PROGRAM"], "--grade", grade, "--case", str(case)]
+    printed = subprocess.run(command, check=True, capture_output=True, text=True).stdout
+    return [Path(name) for name in printed.split()]
+
+
+def faults_of(page):
+    svg = json.dumps(page.read_text()).replace("<", r"\u003c")
+    desk = Path("desk.html")
+    desk.write_text(f"<meta charset=utf-8><body><script>{PROOFREADER}\nproofread({svg})</script>")
+    shown = chromium("--dump-dom", desk.resolve().as_uri())
+    return json.loads(html.unescape(re.search(r"<body>(\[.*\])</body>", shown)[1]))
+
+
+if not CHROMIUM:
+    Path(os.environ["SKIP_FILE"]).write_text("Chromium isn't installed")
+    sys.exit()
+
+faults = [f"{page}: {fault}" for page in pages("easy", 16) for fault in faults_of(page)]
+assert not faults, "\n" + "\n".join(faults)
