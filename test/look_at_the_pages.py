@@ -37,5 +37,6 @@ if not CHROMIUM:
     Path(os.environ["SKIP_FILE"]).write_text("Chromium isn't installed")
     sys.exit()
 
-faults = [f"{page}: {fault}" for page in pages("easy", 16) for fault in faults_of(page)]
+CASES = [("easy", 16), ("medium", 7), ("hard", 116), ("fiendish", 372), ("fiendish", 999_999_999_999)]
+faults = [f"{page}: {fault}" for case in CASES for page in pages(*case) for fault in faults_of(page)]
 assert not faults, "\n" + "\n".join(faults)

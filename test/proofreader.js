@@ -2,16 +2,110 @@
 // leaves a list of what's wrong with it as the document's body. Lengths are in millimeters.
 
 const PAPER = { width: 210, height: 279 };
-const SCALE = 10; // Pixels to the millimeter, so that the thinnest lines cover some whole ones.
+const SCALE = 12; // Pixels to the millimeter, so that the thinnest lines cover some whole ones.
 const [WIDTH, HEIGHT] = [PAPER.width * SCALE, PAPER.height * SCALE];
 
+// What a reader needs: how to tell each kind of mark, and the least share of it that has to show.
+// A burst lies under its thing, and the lines give way to sofas, wheels and each other.
+const NEEDED = [
+  { name: "words", share: 0.75, has: (mark) => mark.words },
+  { name: "a rider", share: 0.75, has: (mark) => mark.isInked && mark.outline == "MLMLLLLMLL" },
+  { name: "a track", share: 0.6, has: (mark) => mark.isInked && mark.outline == "MC" && mark.span > 20 },
+  { name: "an arrow", share: 0.6, has: (mark) => mark.isInked && mark.outline == "MLLZ" && !mark.isOutlined },
+  { name: "a burst", share: 0.1, has: (mark) => mark.isInked && /^ML{23}Z$/.test(mark.outline) },
+  { name: "a ruled line", share: 0.4, has: (mark) => mark.outline == "ML" && mark.span > 30 && mark.ink == "blue" },
+];
+
 function proofread(svg) {
+  const marks = marksOf(svg);
   const blended = draw(svg);
   const unblended = draw(svg.replaceAll(/mix-blend-mode:\s*[a-z-]+/g, ""));
+  const stencils = NEEDED.map((kind) => draw(stencil(svg, (index) => kind.has(marks[index]))));
   window.onload = () => {
-    const faults = lostInk(blended(), unblended());
+    const pictures = { with: blended(), without: unblended() };
+    const faults = lostInk(pictures.with, pictures.without);
+    NEEDED.forEach((kind, k) => {
+      const wanted = [...marks.keys()].filter((index) => kind.has(marks[index]));
+      if (wanted.length == 0) faults.push(`nothing looks like ${kind.name}`);
+      const places = placesOf(stencils[k](), marks.length);
+      for (const [blending, picture] of Object.entries(pictures)) {
+        for (const index of wanted) {
+          const [mark, pixels] = [marks[index], places[index]];
+          if (shareShown(mark, pixels, picture) >= kind.share) continue;
+          const where = pixels.length > 0 ? `at ${placeOf(pixels[0])}` : "anywhere";
+          faults.push(`${blending} blending, ${mark.words ?? kind.name} can't be seen ${where}`);
+        }
+      }
+    });
+
     document.body.textContent = JSON.stringify(faults);
   };
+}
+
+const parse = (svg) => new DOMParser().parseFromString(svg, "image/svg+xml").documentElement;
+const elementsOf = (root) => [...root.querySelectorAll(":is(path, text):not(defs *)")];
+const paintOf = (element) => (element.hasAttribute("stroke") ? "stroke" : "fill");
+
+// `outline` is a path's commands without their numbers, and `span` is from its start to its end.
+// `amount` is how much ink it should leave. Words are solid, unless they're white.
+function marksOf(svg) {
+  const elements = elementsOf(parse(svg));
+  const lines = new Set(elements.filter((e) => paintOf(e) == "stroke").map((e) => e.getAttribute("d")));
+  return elements.map((element) => {
+    const path = element.getAttribute("d") ?? "";
+    const numbers = path.match(/-?[\d.]+/g) ?? [];
+    const [red, green] = element.getAttribute(paintOf(element)).match(/\w\w/g).map((hex) => parseInt(hex, 16));
+    const ink = red < 255 ? "blue" : "pink";
+    const tint = inksOf(red | (green << 8))[ink];
+    return {
+      words: element.tagName == "text" ? `"${element.textContent}"` : null,
+      outline: path.replace(/[^A-Z]/g, ""),
+      span: Math.hypot(numbers.at(-2) - numbers[0], numbers.at(-1) - numbers[1]),
+      isOutlined: lines.has(path),
+      ink,
+      isInked: tint > 0,
+      amount: element.tagName == "text" ? 1 : tint * (element.getAttribute(`${paintOf(element)}-opacity`) ?? 1),
+    };
+  });
+}
+
+// Neighbors get very different colors, so that a blurred edge isn't taken for a third mark.
+const colorOf = (index) => Math.imul(index + 1, 0x9e3779b1) & 0xffffff;
+
+// Just the chosen marks, each in a flat color of its own, to show where they belong on the paper.
+// It takes nothing from the page but their shapes and their places.
+function stencil(svg, isChosen) {
+  const marks = elementsOf(parse(svg)).map((element, index) => {
+    if (!isChosen(index)) return "";
+    const color = colorOf(index);
+    element.setAttribute(paintOf(element), `rgb(${color & 255} ${(color >> 8) & 255} ${color >> 16})`);
+    element.style.cssText = "opacity: 1; fill-opacity: 1; stroke-opacity: 1";
+    return `<g transform="${element.parentNode.getAttribute("transform") ?? ""}">${element.outerHTML}</g>`;
+  });
+
+  return `<svg xmlns="http://www.w3.org/2000/svg" width="${PAPER.width}mm" height="${PAPER.height}mm"
+    viewBox="0 0 ${PAPER.width} ${PAPER.height}">${marks.join("")}</svg>`;
+}
+
+// For each mark, the pixels that it covers completely in a stencil.
+function placesOf(stencilPixels, count) {
+  const places = Array.from({ length: count }, () => []);
+  const byColor = new Map(places.map((pixels, index) => [colorOf(index), pixels]));
+  stencilPixels.forEach((pixel, i) => {
+    if (pixel >>> 24 == 255) byColor.get(pixel & 0xffffff)?.push(i);
+  });
+
+  return places;
+}
+
+// The share of a mark's pixels that have its ink, or that are bare if it's white.
+function shareShown(mark, pixels, picture) {
+  const shown = pixels.filter((i) => {
+    const inks = inksOf(picture[i]);
+    return mark.isInked ? inks[mark.ink] > 0.7 * mark.amount : inks.pink + inks.blue < 0.1;
+  });
+
+  return shown.length / Math.max(pixels.length, 1);
 }
 
 // Returns a function that gives the picture's pixels, once the window has loaded.
@@ -35,7 +129,7 @@ function inksOf(pixel) {
 }
 
 function placeOf(index) {
-  return `(${(index % WIDTH) / SCALE}, ${Math.floor(index / WIDTH) / SCALE})`;
+  return `(${Math.round((index % WIDTH) / SCALE)}, ${Math.round(index / WIDTH / SCALE)})`;
 }
 
 // Wherever blending shows just one ink, that ink has to show without it too.
@@ -49,6 +143,6 @@ function lostInk(blended, unblended) {
     }
 
     if (lost.length == 0) return [];
-    return `without blending, ${lost.length / SCALE ** 2} mm² of ${ink} is lost, from ${placeOf(lost[0])}`;
+    return `without blending, ${(lost.length / SCALE ** 2).toFixed(2)} mm² of ${ink} is lost, from ${placeOf(lost[0])}`;
   });
 }
