@@ -18,9 +18,6 @@
 - **Within one swing, what falls first?** Here, whichever square's middle the sofa comes round to
   first, since that's where things are drawn. Going by when it first enters a square would swap two
   neighboring lines in about 1 report in 40, such as easy case 16's.
-- **Do the pages have to work outside a browser?** Here, no. The inks are overprinted by CSS's
-  `mix-blend-mode`, and a viewer that ignores it loses most of the pink, including the bursts and
-  Pinkerton's whole track. Masks would avoid that, but a printer may turn them into a bitmap.
 - **What is "an earlier position"?** The same three squares, whichever way round. The riders may
   revisit a crossing, and the sofa may sweep a square again.
 
@@ -34,6 +31,9 @@
 5. My puzzle has an answer page, which belongs to it. Each rider's track is in one ink, and the
    report lists every casualty once, in the order that they fell.
 6. The puzzle page doesn't give the answer away.
+7. Both pages show both riders and every clue, whether or not my viewer blends the inks. Every
+   track, arrow, number, burst and word is in its own ink. Only the color where inks overlap may
+   differ.
 
 ## Other rules
 - Pinkerton, in pink, always swings first. Bluett is in blue.

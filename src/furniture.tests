@@ -6,7 +6,7 @@ import ./scene { Fate }
 // The narrowest square on any page, where the misalignment counts for most.
 const cell = Cell { center: point(100.0, 100.0), width: 10.0 }
 
-test "no ink leaves a thing's square, however it falls and however the plates slip" {
+test "no ink leaves a thing's square, however it falls and however the inks slip" {
   var page = Page("")
   draw_thing(edit page, each(Thing.all).drawing(), each(Fate.all), each(Lean.all), cell)
   for mark in page.marks {

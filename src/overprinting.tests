@@ -1,5 +1,5 @@
 // Finds what shows at a spot once every mark has been printed, for tests of whether one mark hides
-// another. It takes the plates to be in register, and ignores their grain.
+// another. It takes the inks to be in register, and ignores their grain.
 import ./artwork { Cell }
 import ./figure { Bounds, Figure, Point, point }
 import ./map_reading { bounds_of, distance, maps_on, outline, sightings }
@@ -16,8 +16,9 @@ pub fn illegible(page: Page) -> List<Text> {
     spots = letter_spots(text, baseline, font)
     is_clear = Ink.all.all(ink => {
       tops = spots.map(spot => plates.top_at(spot, ink))
-      tops.all(top => (top?.index else 0) < index)
-        and tops.all(top => (top?.coverage else 0.0) == (tops[0]?.coverage else 0.0))
+      tints =
+        tops.map(top => if top is some(patch) and patch.ink == ink { patch.coverage } else { 0.0 })
+      tops.all(top => (top?.index else 0) < index) and tints.all(tint => tint == tints[0])
     })
 
     if not is_clear { found.push(text) }
@@ -99,6 +100,7 @@ data Patch {
   index: Int,
   ink: Ink,
   coverage: F64,
+  hides_other_ink: Bool,
   runs: List<List<Point>>,
   bounds: Bounds,
   is_area: Bool,
@@ -116,9 +118,9 @@ fn Plates.of(page: Page) -> Plates {
   Plates { patches }
 }
 
-// The last mark on this ink's plate that covers the spot.
+// The last mark over the spot that's in this ink or hides it. Unblended, any solid mark does that.
 fn Plates.top_at(self, spot: Point, ink: Ink) -> read Patch? {
-  @patches.last_where(patch => patch.ink == ink and patch.covers(spot))
+  @patches.last_where(patch => (patch.ink == ink or patch.hides_other_ink) and patch.covers(spot))
 }
 
 fn patch_of(index: Int, mark: Mark) -> Patch? {
@@ -132,6 +134,7 @@ fn patch_of(index: Int, mark: Mark) -> Patch? {
     index,
     ink: mark.ink,
     coverage: mark.coverage,
+    hides_other_ink: mark.is_opaque or mark.coverage == 1.0,
     runs: straightened(figure),
     bounds: bounds_of(figure),
     is_area: mark.shape is :fill(_),

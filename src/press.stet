@@ -1,5 +1,5 @@
-// A two-color press. Marks go on a pink plate or a blue one, and the plates are printed one over
-// the other, grainy and slightly out of register. All lengths are in millimeters.
+// A two-color press. Marks are printed in order, in pink or blue, grainy and slightly out of
+// register. All lengths are in millimeters.
 import markup
 import random { Rng }
 import ./figure { Figure, Point, point }
@@ -8,7 +8,7 @@ import ./figure { Figure, Point, point }
 pub const page_width = 210.0
 pub const page_height = 279.0
 
-// The furthest that the pink plate lands from the blue one.
+// The furthest that the pink ink lands from the blue.
 pub const max_misalignment = 0.36
 
 pub table Ink | rgb: [Int; 3] {
@@ -16,7 +16,7 @@ pub table Ink | rgb: [Int; 3] {
   blue        | [0, 92, 176]
 }
 
-// The share of the paper that the ink covers. A mark hides earlier ones on its own plate.
+// The share of the paper that the ink covers.
 pub type Coverage = F64 where 0.0 <= it <= 1.0
 
 pub table Face | family: Literal                                    | weight: Int {
@@ -34,51 +34,42 @@ pub type Shape =
   | dashes(Figure, width: F64)
   | words(Text, baseline: Point, Font)
 
-pub data Mark { ink: Ink, coverage: Coverage, shape: Shape }
+// An opaque mark hides what's under it, in either ink. Any other is overprinted.
+pub data Mark { ink: Ink, coverage: Coverage, shape: Shape, is_opaque: Bool }
 
 pub type Page { pub readonly title: Text, pub readonly marks: List<Mark> }
 
 pub fn Page.new(title: Str) -> Page { Page { title, marks: [] } }
 
 pub fn Page.print(edit self, ink: Ink, take shape: Shape, coverage: Coverage = 1.0) {
-  @marks.push(Mark { ink, coverage, shape })
+  @marks.push(Mark { ink, coverage, shape, is_opaque: false })
 }
 
 pub fn Page.write(edit self, text: Str, baseline: Point, font: Font) {
   @print(:blue, :words(text, baseline, font))
 }
 
-// Leaves bare paper, whatever was on either plate.
-pub fn Page.clear(edit self, shape: Shape) {
-  for ink in Ink.all { @print(ink, shape, 0.0) }
+// Leaves bare paper, whatever was there.
+pub fn Page.clear(edit self, take shape: Shape) { @cover(:blue, shape, 0.0) }
+
+// Prints in one ink, with nothing showing through.
+pub fn Page.cover(edit self, ink: Ink, take shape: Shape, coverage: Coverage = 1.0) {
+  @marks.push(Mark { ink, coverage, shape, is_opaque: true })
 }
 
-// Prints in one ink, with nothing of the other showing through.
-pub fn Page.cover(edit self, ink: Ink, shape: Shape, coverage: Coverage = 1.0) {
-  for plate in Ink.all {
-    @print(plate, shape, if plate == ink { coverage } else { 0.0 })
-  }
-}
-
-// The grain is made of plain specks and not a filter, which printers would turn into a coarse
-// bitmap.
+// The marks keep their order, and aren't gathered into a layer for each ink, since one layer's bare
+// paper would hide the other in a viewer that doesn't blend. The grain is made of plain specks. A
+// filter or a mask would make printers turn the whole page into a coarse bitmap.
 pub fn Page.svg(self, edit rng: Rng) -> Text {
   slip = misalignment(edit rng)
-  pink_grain = specks(edit rng)
-  blue_grain = specks(edit rng)
+  passes = @marks.chunks_by(mark => (mark.ink, mark.is_opaque)).map(marks => pass(marks, slip))
   content: Html = """
     <title>{@title}</title>
     <defs>
-    <pattern id="pink-grain" width="{grain_tile}" height="{grain_tile}" patternUnits="userSpaceOnUse" patternTransform="rotate(15)">{pink_grain}</pattern>
-    <pattern id="blue-grain" width="{grain_tile}" height="{grain_tile}" patternUnits="userSpaceOnUse" patternTransform="rotate(52)">{blue_grain}</pattern>
+    <pattern id="grain" width="{grain_tile}" height="{grain_tile}" patternUnits="userSpaceOnUse" patternTransform="rotate(52)">{specks(edit rng)}</pattern>
     </defs>
     <rect width="100%" height="100%" fill="#fff"/>
-    <g id="pink" transform="translate({slip.x.to_fixed(2)} {slip.y.to_fixed(2)})">
-    {@plate(:pink)}<rect width="100%" height="100%" fill="url(#pink-grain)"/>
-    </g>
-    <g id="blue" style="mix-blend-mode:multiply">
-    {@plate(:blue)}<rect width="100%" height="100%" fill="url(#blue-grain)"/>
-    </g>
+    {passes}<rect width="100%" height="100%" fill="url(#grain)"/>
     """
   "{svg_opening()}\n{content.xml()}\n</svg>\n"
 }
@@ -115,23 +106,35 @@ fn specks(edit rng: Rng) -> List<Html> {
   layers
 }
 
-fn Page.plate(self, ink: Ink) -> List<Html> {
-  @marks.filter(mark => mark.ink == ink).map(mark => mark.element())
-}
-
-fn Mark.element(self) -> Html {
-  color = @color()
-  match @shape {
-    :fill(figure) => "<path d='{figure.path_data()}' fill='{color}'/>\n"
-    :line(figure, width) => "<path d='{figure.path_data()}' fill='none' stroke='{color}' stroke-width='{width.to_fixed(2)}'/>\n"
-    :dashes(figure, width) => "<path d='{figure.path_data()}' fill='none' stroke='{color}' stroke-width='{width.to_fixed(2)}' stroke-dasharray='{(2.6 * width).to_fixed(2)}'/>\n"
-    :words(text, at, font) => "<text transform='translate({at.x.to_fixed(2)} {at.y.to_fixed(2)}) rotate({font.degrees})' font-family='{font.face.family}' font-weight='{font.face.weight}' font-size='{font.size.to_fixed(2)}' text-anchor='{font.alignment.name}' fill='{color}'>{text}</text>\n"
+// A run of marks that are all in one ink, and all opaque or all overprinted. Blending only darkens
+// the color where they overlap earlier ones.
+fn pass(marks: [Mark], slip: Point) -> Html {
+  ink = marks[0].ink
+  offset = if ink == :pink { slip } else { point(0.0, 0.0) }
+  transform = "translate({offset.x.to_fixed(2)} {offset.y.to_fixed(2)})"
+  elements = marks.map(mark => mark.element())
+  if marks[0].is_opaque {
+    "<g class='{ink.name}' transform='{transform}'>\n{elements}</g>\n"
+  } else {
+    "<g class='{ink.name}' transform='{transform}' style='mix-blend-mode:multiply'>\n{elements}</g>\n"
   }
 }
 
-fn Mark.color(self) -> Text {
-  channels = @ink.rgb.map(full => {
-    (255.0 - @coverage * F64(255 - full)).round().to_int_clamped(0, 255).hex(2)
+// An overprinted tint is thin ink and not a pale color, so that even unblended it hides nothing.
+fn Mark.element(self) -> Html {
+  color = @ink.tint(if @is_opaque { @coverage } else { 1.0 })
+  opacity = if @is_opaque { 1.0 } else { @coverage }
+  match @shape {
+    :fill(figure) => "<path d='{figure.path_data()}' fill='{color}' fill-opacity='{opacity}'/>\n"
+    :line(figure, width) => "<path d='{figure.path_data()}' fill='none' stroke='{color}' stroke-opacity='{opacity}' stroke-width='{width.to_fixed(2)}'/>\n"
+    :dashes(figure, width) => "<path d='{figure.path_data()}' fill='none' stroke='{color}' stroke-opacity='{opacity}' stroke-width='{width.to_fixed(2)}' stroke-dasharray='{(2.6 * width).to_fixed(2)}'/>\n"
+    :words(text, at, font) => "<text transform='translate({at.x.to_fixed(2)} {at.y.to_fixed(2)}) rotate({font.degrees})' font-family='{font.face.family}' font-weight='{font.face.weight}' font-size='{font.size.to_fixed(2)}' text-anchor='{font.alignment.name}' fill='{color}' fill-opacity='{opacity}'>{text}</text>\n"
+  }
+}
+
+fn Ink.tint(self, coverage: Coverage) -> Text {
+  channels = @rgb.map(full => {
+    (255.0 - coverage * F64(255 - full)).round().to_int_clamped(0, 255).hex(2)
   })
 
   "#{channels.join("")}"

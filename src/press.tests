@@ -5,18 +5,41 @@ fn printed(page: Page) -> Text {
   page.svg(edit rng)
 }
 
-test "each mark goes on its own ink's plate" {
-  var page = Page("Proof")
-  page.print(:blue, :fill(rectangle(point(1.0, 1.0), 2.0, 2.0)))
-  page.print(:pink, :line(rectangle(point(5.0, 5.0), 2.0, 2.0), 0.5), 0.5)
-  svg = printed(page)
-  (pink, some(blue)) = svg.cut_text("<g id=\"blue\"") else panic("there's a blue plate")
-  expect pink.contains("M5.00 5.00")
-    and pink.contains("#ffa4d0")
-    and not pink.contains("M1.00 1.00L")
-  expect blue.contains("M1.00 1.00L")
-    and blue.contains("#005cb0")
-    and not blue.contains("M5.00 5.00")
+// The lines of the file that come after the paper and before the grain.
+fn printed_marks(page: Page) -> List<Text> {
+  lines = printed(page).lines()
+  paper = lines.find_where(line => line.starts_with("<rect")) else panic("there's paper")
+  lines[paper + 1..lines.size - 2].map(line => "{line}")
+}
+
+test "marks are printed in order, each in its own ink, and only the pink slips" {
+  var page = Page("Proof"), rng = random.new(1)
+  square = rectangle(point(1.0, 1.0), 2.0, 2.0)
+  page.print(:blue, :fill(square))
+  page.print(:pink, :line(square, 0.5), 0.5)
+  page.cover(:pink, :fill(square), 0.5)
+  page.clear(:fill(square))
+  page.cover(:blue, :fill(square))
+
+  slip = misalignment(edit rng)
+  pink = "class='pink' transform='translate({slip.x.to_fixed(2)} {slip.y.to_fixed(2)})'"
+  blue = "class='blue' transform='translate(0.00 0.00)'"
+  path = "path d='M1.00 1.00L3.00 1.00L3.00 3.00L1.00 3.00Z'"
+  expect printed_marks(page).join("\n") == """
+    <g {blue} style='mix-blend-mode:multiply'>
+    <{path} fill='#005cb0' fill-opacity='1'/>
+    </g>
+    <g {pink} style='mix-blend-mode:multiply'>
+    <{path} fill='none' stroke='#ff48a0' stroke-opacity='0.5' stroke-width='0.50'/>
+    </g>
+    <g {pink}>
+    <{path} fill='#ffa4d0' fill-opacity='1'/>
+    </g>
+    <g {blue}>
+    <{path} fill='#ffffff' fill-opacity='1'/>
+    <{path} fill='#005cb0' fill-opacity='1'/>
+    </g>
+    """
 }
 
 test "words are escaped" {
@@ -25,7 +48,7 @@ test "words are escaped" {
   expect printed(page).contains("Sofa &amp; Sons") and printed(page).contains("&lt;ouch&gt;")
 }
 
-test "the plates are always out of register, but only slightly" (seed: u32) {
+test "the inks are always out of register, but only slightly" (seed: u32) {
   var rng = random.new(seed)
   slip = misalignment(edit rng)
   expect 0.2 < slip.x.hypot(slip.y) <= max_misalignment
@@ -37,11 +60,12 @@ test "words keep their place, their ink and their alignment, and white ones come
   var page = Page("")
   font = Font { face: :bold, size: 3.0, alignment: :end, degrees: -90 }
   page.cover(:pink, :fill(rectangle(point(5.0, 5.0), 2.0, 2.0)))
-  page.print(:pink, :words("7", point(6.0, 6.5), font), 0.0)
+  page.cover(:pink, :words("7", point(6.0, 6.5), font), 0.0)
   page.write("B", point(1.0, 2.0), font)
-  (pink, some(blue)) = printed(page).cut_text("<g id=\"blue\"") else panic("there's a blue plate")
-  (_, some(over_the_disc)) = pink.cut_text("L5.00 7.00Z' fill='#ff48a0'") else panic("it's pink")
-  expect over_the_disc.contains("translate(6.00 6.50) rotate(-90)")
-  expect over_the_disc.contains("text-anchor='end' fill='#ffffff'>7<")
-  expect blue.contains("L5.00 7.00Z' fill='#ffffff'") and blue.contains("fill='#005cb0'>B<")
+  [pink, disc, white, _, blue, letter, _] = printed_marks(page) else panic("there are two passes")
+  expect pink.contains("class='pink'") and not pink.contains("blend")
+  expect disc.contains("L5.00 7.00Z' fill='#ff48a0' fill-opacity='1'")
+  expect white.contains("translate(6.00 6.50) rotate(-90)")
+  expect white.contains("text-anchor='end' fill='#ffffff' fill-opacity='1'>7<")
+  expect blue.contains("class='blue'") and letter.contains("fill='#005cb0' fill-opacity='1'>B<")
 }

@@ -200,7 +200,7 @@ pub fn draw_rider(edit page: Page, rider: Rider, cell: Cell) {
 // The initial tells the riders apart on a page that's printed in gray.
 fn draw_wheel(edit page: Page, rider: Rider, hub: Point, radius: F64) {
   page.clear(:fill(circle(hub, radius)))
-  page.print(rider.ink, :line(circle(hub, radius), 0.3 * radius))
+  page.cover(rider.ink, :line(circle(hub, radius), 0.3 * radius))
   font = Font { face: :bold, size: 1.35 * radius, alignment: :middle }
   page.print(rider.ink, :words(rider.initial, hub.plus(point(0.0, 0.36 * font.size)), font))
 }

@@ -27,7 +27,7 @@ pub fn draw_route(edit page: Page, grid: Grid, start: Sofa, route: [Swing]) {
     middle = on_arc(grid, swing, 45.0)
     font = Font { face: :bold, size: 0.28 * grid.pitch(), alignment: :middle }
     page.cover(ink, :fill(circle(middle, 0.22 * grid.pitch())))
-    page.print(ink, :words("{i + 1}", middle.plus(point(0.0, 0.36 * font.size)), font), 0.0)
+    page.cover(ink, :words("{i + 1}", middle.plus(point(0.0, 0.36 * font.size)), font), 0.0)
   }
 }
 

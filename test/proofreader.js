@@ -132,14 +132,17 @@ function placeOf(index) {
   return `(${Math.round((index % WIDTH) / SCALE)}, ${Math.round(index / WIDTH / SCALE)})`;
 }
 
-// Wherever blending shows just one ink, that ink has to show without it too.
+// Wherever blending shows just one ink, that ink has to show without it too. Chromium smooths a
+// curve a little differently in a blended layer, so an edge may move by one pixel.
 function lostInk(blended, unblended) {
   return [["pink", "blue"], ["blue", "pink"]].flatMap(([ink, other]) => {
     const lost = [];
     for (let i = 0; i < blended.length; i++) {
       if (blended[i] == unblended[i]) continue;
-      const [before, after] = [inksOf(blended[i]), inksOf(unblended[i])];
-      if (before[ink] > 0.15 && before[other] < 0.02 && after[ink] < before[ink] / 2) lost.push(i);
+      const before = inksOf(blended[i]);
+      if (before[ink] <= 0.15 || before[other] >= 0.02) continue;
+      const nearby = [i, i - 1, i + 1, i - WIDTH, i + WIDTH];
+      if (nearby.every((j) => inksOf(unblended[j])[ink] < before[ink] / 2)) lost.push(i);
     }
 
     if (lost.length == 0) return [];

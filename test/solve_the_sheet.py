@@ -35,13 +35,13 @@ def read_map(path, left, top, width):
 
     # A fallen thing is on a burst of twelve points, and a standing one is on a line of ground.
     fallen, standing = [], []
-    for plate in root.findall(SVG + "g"):
-        for shape in plate.iter(SVG + "path"):
+    for group in root.findall(SVG + "g"):
+        for shape in group.iter(SVG + "path"):
             commands, values = re.sub(r"[^A-Z]", "", shape.get("d")), numbers(shape.get("d"))
             squares = {square_at(x, y) for x, y in zip(values[::2], values[1::2])}
             if not on_map(values[1]):
                 continue
-            if plate.get("id") == "pink" and commands == "M" + "L" * 23 + "Z":
+            if group.get("class") == "pink" and commands == "M" + "L" * 23 + "Z":
                 assert len(squares) == 1
                 fallen += squares
             elif commands == "ML" and abs((values[2] - values[0]) / pitch - 0.72) < 0.01:
