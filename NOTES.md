@@ -34,6 +34,7 @@
 7. Both pages show both riders and every clue, whether or not my viewer blends the inks. Every
    track, arrow, number, burst and word is in its own ink. Only the color where inks overlap may
    differ.
+8. Nothing that I need is washed out, covered up or off the page.
 
 ## Other rules
 - Pinkerton, in pink, always swings first. Bluett is in blue.

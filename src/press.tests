@@ -1,3 +1,4 @@
+import math
 import ./figure { rectangle }
 
 fn printed(page: Page) -> Text {
@@ -68,4 +69,31 @@ test "words keep their place, their ink and their alignment, and white ones come
   expect white.contains("translate(6.00 6.50) rotate(-90)")
   expect white.contains("text-anchor='end' fill='#ffffff' fill-opacity='1'>7<")
   expect blue.contains("class='blue'") and letter.contains("fill='#005cb0' fill-opacity='1'>B<")
+}
+
+test "the picture is the whole page, at full size" {
+  svg = printed(Page(""))
+  expect svg.contains(`width="210mm" height="279mm"`) and svg.contains(`viewBox="0 0 210 279"`)
+}
+
+test "white paper goes under the marks, and only the grain goes over them" {
+  (_, some(drawn)) = printed(Page("")).cut_text("</defs>\n") else panic("the grain is defined")
+  expect drawn.lines() == [
+    `<rect width="100%" height="100%" fill="#fff"/>`,
+    `<rect width="100%" height="100%" fill="url(#grain)"/>`,
+    "</svg>",
+  ]
+}
+
+// The strokes of the smallest lettering are about 0.27 wide.
+test "the grain takes a little of the ink, and no speck could break a letter" (seed: u32) {
+  var rng = random.new(seed), bare_area = 0.0
+  for layer in specks(edit rng) {
+    (dots, some(rest)) = layer.text().cut_text("stroke-width='") else panic("specks have a width")
+    width = rest.cut('\'').0.to_float() else panic("it's a number")
+    expect width < 0.27
+    bare_area += F64(dots.count("M")) * math.pi * width * width / 4.0
+  }
+
+  expect 0.02 < bare_area / (grain_tile * grain_tile) < 0.1
 }

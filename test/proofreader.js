@@ -2,6 +2,7 @@
 // leaves a list of what's wrong with it as the document's body. Lengths are in millimeters.
 
 const PAPER = { width: 210, height: 279 };
+const MARGIN = 8; // A printer may not reach any nearer to the edge.
 const SCALE = 12; // Pixels to the millimeter, so that the thinnest lines cover some whole ones.
 const [WIDTH, HEIGHT] = [PAPER.width * SCALE, PAPER.height * SCALE];
 
@@ -20,24 +21,34 @@ function proofread(svg) {
   const marks = marksOf(svg);
   const blended = draw(svg);
   const unblended = draw(svg.replaceAll(/mix-blend-mode:\s*[a-z-]+/g, ""));
-  const stencils = NEEDED.map((kind) => draw(stencil(svg, (index) => kind.has(marks[index]))));
+  const byKind = NEEDED.map((kind) => draw(stencil(svg, (index) => kind.has(marks[index]))));
+  const together = draw(stencil(svg, () => true));
   window.onload = () => {
     const pictures = { with: blended(), without: unblended() };
     const faults = lostInk(pictures.with, pictures.without);
-    NEEDED.forEach((kind, k) => {
-      const wanted = [...marks.keys()].filter((index) => kind.has(marks[index]));
-      if (wanted.length == 0) faults.push(`nothing looks like ${kind.name}`);
-      const places = placesOf(stencils[k](), marks.length);
+
+    function requireShown(mark, name, pixels, share) {
       for (const [blending, picture] of Object.entries(pictures)) {
-        for (const index of wanted) {
-          const [mark, pixels] = [marks[index], places[index]];
-          if (shareShown(mark, pixels, picture) >= kind.share) continue;
-          const where = pixels.length > 0 ? `at ${placeOf(pixels[0])}` : "anywhere";
-          faults.push(`${blending} blending, ${mark.words ?? kind.name} can't be seen ${where}`);
-        }
+        if (shareShown(mark, pixels, picture) >= share) continue;
+        const where = pixels.length > 0 ? `at ${placeOf(pixels[0])}` : "anywhere";
+        faults.push(`${blending} blending, ${mark.words ?? name} can't be seen ${where}`);
       }
+    }
+
+    NEEDED.forEach((kind, k) => {
+      if (!marks.some(kind.has)) faults.push(`nothing looks like ${kind.name}`);
+      placesOf(byKind[k](), marks.length).forEach((pixels, index) => {
+        if (kind.has(marks[index])) requireShown(marks[index], kind.name, pixels, kind.share);
+      });
     });
 
+    // Any other mark has to show wherever no later one lies on it. A speck could fill a sliver.
+    const everything = together();
+    placesOf(everything, marks.length).forEach((pixels, index) => {
+      if (pixels.length >= 50) requireShown(marks[index], "a mark", pixels, 0.7);
+    });
+
+    faults.push(...spoiledPaper(everything, pictures.with));
     document.body.textContent = JSON.stringify(faults);
   };
 }
@@ -84,7 +95,8 @@ function stencil(svg, isChosen) {
   });
 
   return `<svg xmlns="http://www.w3.org/2000/svg" width="${PAPER.width}mm" height="${PAPER.height}mm"
-    viewBox="0 0 ${PAPER.width} ${PAPER.height}">${marks.join("")}</svg>`;
+    viewBox="0 0 ${PAPER.width} ${PAPER.height}" stroke-linecap="round" stroke-linejoin="round">
+    ${marks.join("")}</svg>`;
 }
 
 // For each mark, the pixels that it covers completely in a stencil.
@@ -148,4 +160,19 @@ function lostInk(blended, unblended) {
     if (lost.length == 0) return [];
     return `without blending, ${(lost.length / SCALE ** 2).toFixed(2)} mm² of ${ink} is lost, from ${placeOf(lost[0])}`;
   });
+}
+
+// The margins have no marks, and the paper is white wherever there's no mark nearby.
+function spoiledPaper(stencilPixels, picture) {
+  const edge = MARGIN * SCALE;
+  for (let i = 0; i < picture.length; i++) {
+    const [x, y] = [i % WIDTH, Math.floor(i / WIDTH)];
+    const isMargin = Math.min(x, WIDTH - 1 - x, y, HEIGHT - 1 - y) < edge;
+    if (isMargin && stencilPixels[i] != 0) return [`a mark is at the edge, at ${placeOf(i)}`];
+    if (picture[i] == 0xffffffff || [0, -1, 1, -WIDTH, WIDTH].some((step) => stencilPixels[i + step])) continue;
+    const inks = inksOf(picture[i]);
+    if (inks.pink + inks.blue > 0.1) return [`the paper isn't white at ${placeOf(i)}`];
+  }
+
+  return [];
 }
