@@ -7,6 +7,7 @@ import re
 import shutil
 import subprocess
 import sys
+import zlib
 from pathlib import Path
 
 CHROMIUM = shutil.which("chromium") or shutil.which("chromium-browser")
@@ -33,6 +34,22 @@ def faults_of(page):
     return json.loads(html.unescape(re.search(r"<body>(\[.*\])</body>", shown)[1]))
 
 
+def check_printing(page, paper):
+    svg = page.read_text()
+    sized = Path("sized.svg")
+    sized.write_text(svg.replace("</svg>", f"<style>@page {{ size: {paper} }}</style></svg>"))
+    chromium("--no-pdf-header-footer", "--print-to-pdf=printed.pdf", sized.resolve().as_uri())
+    pdf = Path("printed.pdf").read_bytes()
+    assert len(re.findall(rb"/Type /Page\b", pdf)) == 1, (page, paper)
+
+    # Words and lines are sharp if they reach the printer as text and strokes, and not as a bitmap.
+    # Chromium sends a dashed line as filled shapes.
+    streams = re.findall(rb">> stream\n(x.*?)\nendstream", pdf, re.DOTALL)
+    drawing = b"\n".join(zlib.decompress(stream) for stream in streams).split(b"\n")
+    assert drawing.count(b"BT") >= svg.count("<text"), (page, paper)
+    assert drawing.count(b"S") >= svg.count("fill='none'") - svg.count("dasharray"), (page, paper)
+
+
 if not CHROMIUM:
     Path(os.environ["SKIP_FILE"]).write_text("Chromium isn't installed")
     sys.exit()
@@ -40,3 +57,7 @@ if not CHROMIUM:
 CASES = [("easy", 16), ("medium", 7), ("hard", 116), ("fiendish", 372), ("fiendish", 999_999_999_999)]
 faults = [f"{page}: {fault}" for case in CASES for page in pages(*case) for fault in faults_of(page)]
 assert not faults, "\n" + "\n".join(faults)
+
+for page in pages("medium", 7):
+    for paper in "A4", "letter":
+        check_printing(page, paper)

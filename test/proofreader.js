@@ -44,11 +44,12 @@ function proofread(svg) {
 
     // Any other mark has to show wherever no later one lies on it. A speck could fill a sliver.
     const everything = together();
-    placesOf(everything, marks.length).forEach((pixels, index) => {
+    const places = placesOf(everything, marks.length);
+    places.forEach((pixels, index) => {
       if (pixels.length >= 50) requireShown(marks[index], "a mark", pixels, 0.7);
     });
 
-    faults.push(...spoiledPaper(everything, pictures.with));
+    faults.push(...spoiledPaper(everything, pictures.with), ...lostCharacter(marks, places, pictures.with));
     document.body.textContent = JSON.stringify(faults);
   };
 }
@@ -175,4 +176,18 @@ function spoiledPaper(stencilPixels, picture) {
   }
 
   return [];
+}
+
+// In a browser, each ink has specks in it, and the blue heading is dark where it's over the pink one.
+function lostCharacter(marks, places, picture) {
+  const inksUnder = (test) => places.filter((_, k) => test(marks[k])).flat().map((i) => inksOf(picture[i]));
+  const faults = ["pink", "blue"].flatMap((ink) => {
+    const solid = inksUnder((mark) => mark.isInked && mark.ink == ink && mark.amount == 1);
+    const specks = solid.filter((inks) => inks[ink] < 0.7);
+    return specks.length > 0.01 * solid.length ? [] : `the ${ink} has no grain`;
+  });
+
+  const overlap = inksUnder((mark) => mark.words).filter((inks) => inks.pink > 0.95 && inks.blue > 0.95);
+  if (overlap.length < 20 * SCALE ** 2) faults.push("the heading isn't overprinted");
+  return faults;
 }
