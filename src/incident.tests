@@ -1,3 +1,4 @@
+import ./plain_reasoning { is_solvable }
 import ./scene { Clue }
 import ./sketches { route, square }
 
@@ -76,4 +77,22 @@ test "no standing thing was just missed more often than the cake" (number: u32) 
   })
 
   expect escapes.has((escapes.map(escape => escape.0).max() else 0, Thing.wedding_cake))
+}
+
+// Whether a plain model needs exactly this look, both knowing of the cake's near miss and not.
+fn needs_exactly(incident: Incident, look: Int) -> Bool {
+  cake = incident.exhibits.first_where(exhibit => exhibit.thing == :wedding_cake)
+    else panic("there's always a cake")
+  hints: List<Square?> = [none, cake.square]
+  hints.all(hint => {
+    is_solvable(incident.puzzle.scene, look, hint)
+      and not is_solvable(incident.puzzle.scene, look - 1, hint)
+  })
+}
+
+test "knowing of the cake's near miss doesn't shorten the look" {
+  set_time_limit(120s)
+  (grade, number, look) =
+    each((Grade.fiendish, 373, 8), (Grade.hard, 116, 6), (Grade.medium, 250, 4))
+  expect needs_exactly(Incident(grade, number), look)
 }

@@ -23,13 +23,18 @@ fn goes_on(scene: Scene, from: Sofa, goal: Sofa, taken: List<Sofa>, look: Int) -
   })
 }
 
-// The swings that hit the square, in the direction of time that this half is traveling in.
-fn swings_over(scene: Scene, square: Square, half: Half) -> List<Swing> {
+// A swing explains a fallen thing by hitting it, and the cake by having it at its far crossing.
+fn explains(swing: Swing, square: Square, cake: Square?) -> Bool {
+  if square == cake { swing.just_misses(square) } else { swing.sweeps(square) }
+}
+
+// The swings that explain the square, in the direction of time that this half is traveling in.
+fn explanations(scene: Scene, cake: Square?, square: Square, half: Half) -> List<Swing> {
   var seen: List<Sofa> = [half[0]], swings = List<Swing>(), next = 0
   while next < seen.size {
     for swing in seen[next].swings(scene.size) {
       seen.push_unique(swing.after())
-      if swing.sweeps(square) { swings.push(swing) }
+      if explains(swing, square, cake) { swings.push(swing) }
     }
 
     next += 1
@@ -38,42 +43,45 @@ fn swings_over(scene: Scene, square: Square, half: Half) -> List<Swing> {
   swings
 }
 
-fn is_hit(square: Square, half: Half) -> Bool {
+fn is_explained(square: Square, cake: Square?, half: Half) -> Bool {
   for i in 1..half.size {
     swing = Swing { from: half[i - 1].swinger, anchor: half[i].swinger, to: half[i].anchor }
-    if swing.sweeps(square) { return true }
+    if explains(swing, square, cake) { return true }
   }
 
   false
 }
 
-fn looks_fine(scene: Scene, near: Half, far: Half, look: Int) -> Bool {
-  unexplained = scene.squares(:fallen).filter(at => not is_hit(at, near) and not is_hit(at, far))
+fn looks_fine(scene: Scene, cake: Square?, near: Half, far: Half, look: Int) -> Bool {
+  var unexplained = scene.squares(:fallen)
+  if cake is some(square) { unexplained.push(square) }
+  unexplained.retain(at => not is_explained(at, cake, near) and not is_explained(at, cake, far))
   if tip(near).lies_like(tip(far)) { return unexplained.is_empty() }
   if look == 0 { return true }
 
   taken = near + far
   goes_on(scene, tip(far), tip(near), taken, look)
-    and unexplained.all(square => swings_over(scene, square, near).any(swing => {
+    and unexplained.all(square => explanations(scene, cake, square, near).any(swing => {
       with_swing = taken + [swing.before(), swing.after()]
       is_open(scene, swing, tip(far), taken)
         and is_open(scene, swing.reversed(), tip(near), taken)
         and goes_on(scene, swing.after(), tip(far), with_swing, look - 1)
         and goes_on(scene, swing.reversed().after(), tip(near), with_swing, look - 1)
     }))
-    and not plausible(scene, near, far, look).is_empty()
+    and not plausible(scene, cake, near, far, look).is_empty()
 }
 
-fn plausible(scene: Scene, near: Half, far: Half, look: Int) -> List<Swing> {
+fn plausible(scene: Scene, cake: Square?, near: Half, far: Half, look: Int) -> List<Swing> {
   options(scene, tip(near), tip(far), near + far)
-    .filter(swing => looks_fine(scene, near + [swing.after()], far, look - 1))
+    .filter(swing => looks_fine(scene, cake, near + [swing.after()], far, look - 1))
 }
 
-// Whether the two ends can be joined by someone who always looks this many swings ahead.
-pub fn is_solvable(scene: Scene, look: Int) -> Bool {
+// Whether the two ends can be joined by someone who always looks this many swings ahead, and who
+// may know that a swing just missed the cake.
+pub fn is_solvable(scene: Scene, look: Int, cake: Square? = none) -> Bool {
   var near: Half = [scene.start], far: Half = [scene.finish.reversed()], stuck_ends = 0
   while not tip(near).lies_like(tip(far)) {
-    if plausible(scene, near, far, look) is [swing] {
+    if plausible(scene, cake, near, far, look) is [swing] {
       near.push(swing.after())
       stuck_ends = 0
     } else {
