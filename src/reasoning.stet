@@ -6,6 +6,7 @@
 // - the ends meet while something fallen is unexplained; or
 // - something fallen is cut off, so that each swing that would hit it has no way in or no way out.
 // Swings that are traced to see that something is cut off count toward the look-ahead too.
+// A solver who knows that the cake was just missed counts that as one more fallen thing.
 // README.md says exactly what a look of N swings takes in, so keep it in step with this file.
 //
 // The parts hold the proof that it never guesses.
@@ -18,17 +19,18 @@ pub data Deduction { route: List<Swing>, look_ahead: Int }
 
 // Returns none if looking `max_look_ahead` swings ahead isn't enough to find a route. Each swing is
 // settled by the shortest look that will do, and the result has the longest of those.
-pub fn deduce(scene: Scene, max_look_ahead: Int) -> Deduction? {
+// `near_miss` is a square that the solver knows to be the far crossing of some swing.
+pub fn deduce(scene: Scene, max_look_ahead: Int, near_miss: Square? = none) -> Deduction? {
   require scene.start.is_on_a_street(scene.size) and scene.finish.is_on_a_street(scene.size)
 
   // It never guesses: if it finds a route, then the rules allow no other.
   claim if result is some(deduction) {
     every route: List<Swing> {
-      if obeys_the_rules(scene, route) { route == deduction.route }
+      if obeys_the_rules(scene, route) and bears_out(route, near_miss) { route == deduction.route }
     }
   }
 
-  streets = Streets.of(scene)
+  streets = Streets.of(scene, victims_in(scene, near_miss))
   var pencil = Pencil.new(scene, streets)
   var outward = List<Swing>(), homeward = List<Swing>(), look_ahead = 0
   spec blank = pencil
@@ -55,6 +57,34 @@ pub fn deduce(scene: Scene, max_look_ahead: Int) -> Deduction? {
   Deduction { route: outward + homeward.reversed(), look_ahead }
 }
 
+spec fn bears_out(route: [Swing], near_miss: Square?) -> Bool {
+  if near_miss is some(square) {
+    any swing in route { swing.just_misses(square) }
+  } else {
+    true
+  }
+}
+
+// Something that the route has to explain.
+type Victim = fallen(Square) | just_missed(Square)
+
+fn Victim.is_explained_by(self, swing: Swing) -> Bool {
+  match self {
+    :fallen(square) => swing.sweeps(square)
+    :just_missed(square) => swing.just_misses(square)
+  }
+}
+
+fn victims_in(scene: Scene, near_miss: Square?) -> List<Victim> {
+  claim every route: List<Swing> {
+    if obeys_the_rules(scene, route) and bears_out(route, near_miss) { explains_all(route, result) }
+  }
+
+  var victims = scene.squares(:fallen).map(square => Victim.fallen(square))
+  if near_miss is some(square) { victims.push(:just_missed(square)) }
+  victims
+}
+
 // A position of the sofa, numbered by the square under its middle.
 type Place = Size
 
@@ -65,7 +95,7 @@ table Direction | opposite: Direction {
   backward      | :forward
 }
 
-// A swing that spares everything standing. Its victims are indexes into the fallen clues.
+// A swing that spares everything standing. Its victims are indexes into the streets' victims.
 data Move { swing: Swing, before: Place, after: Place, victims: List<Size> }
 
 fn Move.destination(self, direction: Direction) -> Place {
@@ -74,6 +104,7 @@ fn Move.destination(self, direction: Direction) -> Place {
 
 // Every move in a scene, and their indexes by place and by victim.
 type Streets {
+  victims: List<Victim>,
   moves: List<Move>,
   leaving: List<List<Size>>,
   arriving: List<List<Size>>,
@@ -97,39 +128,39 @@ spec fn is_listed(lists: [List<Size>], key: Size, index: Int) -> Bool {
 
 // Each rider keeps to alternate crossings, and the sofa changes its heading at each swing. So a
 // place fixes who is where and whose turn it is, however the sofa got there.
-fn Streets.of(scene: Scene) -> Streets {
+fn Streets.of(scene: Scene, to_explain: [Victim]) -> Streets {
   proved require scene.start.is_on_a_street(scene.size)
   claim result.leaving.size == scene.size * scene.size
-  claim result.hitting.size == squares_of(scene, :fallen).size
+  claim result.victims == to_explain and result.hitting.size == to_explain.size
   claim result.has_every_move(scene)
 
-  fallen = scene.squares(:fallen)
   standing = scene.squares(:standing)
   place_count = scene.size * scene.size
   var streets = Streets {
+    victims: copy to_explain,
     moves: [],
     leaving: List.filled(place_count, []),
     arriving: List.filled(place_count, []),
-    hitting: List.filled(fallen.size, []),
+    hitting: List.filled(to_explain.size, []),
   }
 
   swings = every_swing(scene)
   for at, swing in swings {
-    invariant streets.leaving.size == place_count and streets.hitting.size == fallen.size
+    invariant streets.leaving.size == place_count and streets.hitting.size == to_explain.size
     invariant every done in swings[..at] {
       if spares(done, standing) {
-        any move in streets.moves { move.stands_for(done, scene, fallen) }
+        any move in streets.moves { move.stands_for(done, scene, to_explain) }
       }
     }
 
     if standing.any(square => swing.sweeps(square)) { continue }
     var victims = List<Size>()
-    for victim, square in fallen {
-      invariant every k in 0..victim {
-        if swing.sweeps(fallen[k]) { victims.has(k) }
+    for index, victim in to_explain {
+      invariant every k in 0..index {
+        if to_explain[k].is_explained_by(swing) { victims.has(k) }
       }
 
-      if swing.sweeps(square) { victims.push(victim) }
+      if victim.is_explained_by(swing) { victims.push(index) }
     }
 
     before = place_of(swing.before(), scene)

@@ -2,7 +2,7 @@ import random
 import ./plain_reasoning
 import ./puzzle { Puzzle }
 import ./scene { Clue, fate_of }
-import ./sketches { route, scene_of }
+import ./sketches { route, scene_of, square }
 import ./sofa { all_squares }
 
 const short_way = "A1 C1 C3 E3 E5"
@@ -72,5 +72,24 @@ test "a plain model solves the same scenes with the same look" (seed: u32) {
   (scene, _) = random_case(seed)
   for look in 1..=4 {
     expect (deduce(scene, look) is not none) == plain_reasoning.is_solvable(scene, look)
+  }
+}
+
+// Both ways spare these three, but each one's last swing just misses a different one.
+test "a near miss is explained only by a swing that has it at its far crossing" {
+  scene = scene_of(7, short_way, standing: "A3 C5 G5")
+  expect deduce(scene, 12) is none
+  expect deduce(scene, 12, near_miss: square("C5"))?.route == route(short_way)
+  expect deduce(scene, 12, near_miss: square("G5"))?.route == route(long_way)
+}
+
+test "a plain model needs the same look when both know of a near miss" (seed: u32, pick: u8) {
+  (scene, trip) = random_case(seed)
+  missed = scene.squares(:standing).filter(at => trip.any(swing => swing.just_misses(at)))
+  if missed.is_empty() { return }
+  cake = missed[pick % missed.size]
+  for look in 1..=4 {
+    expect deduce(scene, look, cake)?.route
+      == if plain_reasoning.is_solvable(scene, look, cake) { trip } else { none }
   }
 }

@@ -87,12 +87,18 @@ spec fn spares(swing: Swing, standing: [Square]) -> Bool {
   every square in standing { not swing.sweeps(square) }
 }
 
-spec fn Move.stands_for(self, swing: Swing, scene: Scene, fallen: [Square]) -> Bool {
+spec fn explains_all(route: [Swing], victims: [Victim]) -> Bool {
+  every victim in victims {
+    any swing in route { victim.is_explained_by(swing) }
+  }
+}
+
+spec fn Move.stands_for(self, swing: Swing, scene: Scene, to_explain: [Victim]) -> Bool {
   @swing == swing
     and @before == place_of(swing.before(), scene)
     and @after == place_of(swing.after(), scene)
-    and every victim in 0..fallen.size {
-      if swing.sweeps(fallen[victim]) { @victims.has(victim) }
+    and every victim in 0..to_explain.size {
+      if to_explain[victim].is_explained_by(swing) { @victims.has(victim) }
     }
 }
 
@@ -101,7 +107,7 @@ spec fn squares_of(scene: Scene, fate: Fate) -> [Square] {
 }
 
 spec fn Streets.has_move_for(self, swing: Swing, scene: Scene) -> Bool {
-  any move in @moves { move.stands_for(swing, scene, squares_of(scene, :fallen)) }
+  any move in @moves { move.stands_for(swing, scene, @victims) }
 }
 
 // Whether the streets have a move for each swing of each route that obeys the rules.
@@ -152,15 +158,12 @@ proof fn no_move_is_missing(scene: Scene, streets: Streets, swings: [Swing]) {
 // Whether the way is the route, move for swing.
 spec fn Streets.spells(self, scene: Scene, way: [Size], route: [Swing]) -> Bool {
   way.size == route.size and every k in 0..way.size {
-    way[k] < @moves.size and @moves[way[k]].stands_for(route[k], scene, squares_of(scene, :fallen))
+    way[k] < @moves.size and @moves[way[k]].stands_for(route[k], scene, @victims)
   }
 }
 
 spec fn Streets.way_of(self, scene: Scene, route: [Swing]) -> [Size] {
-  route.map(
-    swing => @moves.find_where(move => move.stands_for(swing, scene, squares_of(scene, :fallen)))
-      else 0
-  )
+  route.map(swing => @moves.find_where(move => move.stands_for(swing, scene, @victims)) else 0)
 }
 
 spec fn Pencil.is_blank(self, scene: Scene, streets: Streets) -> Bool {
@@ -170,7 +173,7 @@ spec fn Pencil.is_blank(self, scene: Scene, streets: Streets) -> Bool {
     and (every place in 0..@is_used.size {
       if @is_used[place] { place == @head or place == @tail }
     })
-    and @hit_counts.size == squares_of(scene, :fallen).size
+    and @hit_counts.size == streets.victims.size
 }
 
 // A route never comes back to a position, so its way never comes back to a place.
@@ -214,13 +217,11 @@ proof fn route_hits_everything(
   way: [Size],
   victim: Size,
 ) {
-  require obeys_the_rules(scene, route) and streets.spells(scene, way, route)
-  require victim < squares_of(scene, :fallen).size
+  require explains_all(route, streets.victims) and streets.spells(scene, way, route)
+  require victim < streets.victims.size
   claim streets.hits(way, victim)
 
-  square = squares_of(scene, :fallen)[victim]
-  prove any swing in route { swing.sweeps(square) }
-  if route.find_where(swing => swing.sweeps(square)) is some(k) {
+  if route.find_where(swing => streets.victims[victim].is_explained_by(swing)) is some(k) {
     prove streets.moves[way[k]].victims.has(victim)
   }
 }
@@ -296,7 +297,9 @@ proof fn only_route(
   }
 
   claim every route: List<Swing> {
-    if obeys_the_rules(scene, route) { route == outward + homeward.reversed() }
+    if obeys_the_rules(scene, route) and explains_all(route, streets.victims) {
+      route == outward + homeward.reversed()
+    }
   } by {
     way = streets.way_of(scene, route)
     prove every swing in route { streets.has_move_for(swing, scene) }
