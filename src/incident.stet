@@ -4,6 +4,7 @@ import ./artwork { Lean }
 import ./furniture { Thing }
 import ./generator { Grade }
 import ./puzzle { Puzzle }
+import ./reasoning { deduce }
 import ./scene { Clue, Fate }
 import ./sofa { Square, Swing }
 
@@ -19,10 +20,24 @@ pub fn Incident.new(grade: Grade, number: Int) -> Incident {
     result.puzzle.scene.clues.has(clue) == shows(result.exhibits, clue.square, clue.fate)
   }
 
+  // The grade is the look-ahead that I need, whether or not I know that a swing just missed the
+  // cake.
+  claim is_graded_truly(result, none)
+  claim any exhibit in result.exhibits { exhibit.thing == :wedding_cake }
+  claim every exhibit in result.exhibits {
+    if exhibit.thing == :wedding_cake { is_graded_truly(result, exhibit.square) }
+  }
+
   var rng = random.stream(number, Int(grade))
   puzzle = generator.generate(grade, edit rng)
   exhibits = furnish(puzzle.scene.squares(:fallen), narrowest_escape_first(puzzle), edit rng)
   Incident { grade, number, puzzle, exhibits }
+}
+
+spec fn is_graded_truly(incident: Incident, near_miss: Square?) -> Bool {
+  deduce(incident.puzzle.scene, incident.grade.look_ahead, near_miss) is some(deduction)
+    and deduction.route == incident.puzzle.answer
+    and deduction.look_ahead == incident.grade.look_ahead
 }
 
 // The standing squares, from the one that most swings just missed. This order is all that the

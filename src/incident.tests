@@ -96,3 +96,11 @@ test "knowing of the cake's near miss doesn't shorten the look" {
     each((Grade.fiendish, 373, 8), (Grade.hard, 116, 6), (Grade.medium, 250, 4))
   expect needs_exactly(Incident(grade, number), look)
 }
+
+test "any case needs its grade's look, with the cake's hint as without" (
+  grade: Grade,
+  number: u32,
+) {
+  set_time_limit(120s)
+  expect needs_exactly(Incident(grade, number), grade.look_ahead)
+}
