@@ -6,12 +6,6 @@
   any part of. That's a block and the ring of squares around it, except for the far crossing.
 - **Is the solver told where the trip began and ended?** Here, yes, and who swung first and last.
   The number of swings isn't given, and the route is unique without it.
-- **May the wedding cake be a hint?** The spec calls it miraculously intact, so it's put where the
-  sofa just missed, which takes the answer. That tells a regular solver that some swing crossed one
-  of the blocks beside it. The grade doesn't count this hint, which shortened the look-ahead in 13 of
-  4,000 cases. Fiendish case 373 needs only 3 swings with it. Placing the cake at random would end
-  that, and the miracle with it. Or the generator could reject those puzzles, which would give their
-  case numbers new ones.
 - **What counts as looking N swings ahead?** The spec doesn't say. Here it's following a swing, from
   either end, for up to N swings counting itself, until it's stuck, the other end is stuck, something
   fallen is cut off, or the ends meet too soon. README.md's "What counts as a look" has it exactly.
@@ -26,7 +20,8 @@
    the map and never bring the sofa back to an earlier position. It hits everything fallen and
    spares everything standing.
 2. No other route does that.
-3. I never have to guess, and the grade tells me how far ahead I have to look.
+3. I never have to guess, and the grade tells me how far ahead I have to look, even if I know about
+   the cake. The look-ahead is exactly the grade's, both with its near miss and without.
 4. I can always tell which square a thing is in, and whether it has fallen.
 5. My puzzle has an answer page, which belongs to it. Each rider's track is in one ink, and the
    report lists every casualty once, in the order that they fell.

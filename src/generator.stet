@@ -24,6 +24,12 @@ pub fn generate(grade: Grade, edit rng: Rng) -> Puzzle {
     and deduction.route == result.answer
     and deduction.look_ahead == grade.look_ahead
 
+  // It does the same for someone who knows that a swing just missed the cake.
+  claim narrowest_escape_first(result).first() is some(cake)
+    and deduce(result.scene, grade.look_ahead, cake) is some(deduction)
+    and deduction.route == result.answer
+    and deduction.look_ahead == grade.look_ahead
+
   claim is_as_advertised(grade, result.scene.size, result.answer.size)
   claim starts_at_the_edge(result.scene.start, result.scene.size)
   claim has_room_for_each_clue(result.scene)
@@ -40,9 +46,10 @@ pub fn generate(grade: Grade, edit rng: Rng) -> Puzzle {
     route = wander(grade, edit rng) else continue
     scene = choose_clues(grade, route, edit rng) else continue
     if not needs_look_ahead(scene, grade.look_ahead) { continue }
-    if not fits_the_page(scene) or not has_near_miss(scene, route) { continue }
-    if not casualties_matter(scene, route) { continue }
-    return Puzzle.verify(scene, route) else panic("reasoning only finds a route that's unique")
+    if not fits_the_page(scene) or not casualties_matter(scene, route) { continue }
+    puzzle = Puzzle.verify(scene, route) else panic("reasoning only finds a route that's unique")
+    cake = cake_square(puzzle) else continue
+    if needs_look_ahead(scene, grade.look_ahead, near_miss: cake) { return puzzle }
   }
 }
 
@@ -77,8 +84,8 @@ spec fn has_room_for_each_clue(scene: Scene) -> Bool {
 }
 
 // Whether the hardest step in solving the scene looks exactly this far ahead.
-fn needs_look_ahead(scene: Scene, look_ahead: Int) -> Bool {
-  deduce(scene, look_ahead) is some(deduction) and deduction.look_ahead == look_ahead
+fn needs_look_ahead(scene: Scene, look_ahead: Int, near_miss: Square? = none) -> Bool {
+  deduce(scene, look_ahead, near_miss) is some(deduction) and deduction.look_ahead == look_ahead
 }
 
 fn fits_the_page(scene: Scene) -> Bool {
@@ -86,8 +93,20 @@ fn fits_the_page(scene: Scene) -> Bool {
 }
 
 // The wedding cake needs somewhere to be miraculously intact.
-fn has_near_miss(scene: Scene, route: [Swing]) -> Bool {
-  scene.squares(:standing).any(square => route.any(swing => swing.just_misses(square)))
+fn cake_square(puzzle: Puzzle) -> Square? {
+  square = try narrowest_escape_first(puzzle).first()
+  if puzzle.answer.any(swing => swing.just_misses(square)) { square } else { none }
+}
+
+// The standing squares, from the one that most swings just missed. The wedding cake goes on the
+// first. This order is all that the furniture gets from the answer.
+pub fn narrowest_escape_first(puzzle: Puzzle) -> List<Square> {
+  claim every square: Square {
+    result.has(square) == puzzle.scene.clues.has(Clue { square, fate: :standing })
+  }
+
+  puzzle.scene.squares(:standing)
+    .sorted_by(square => -puzzle.answer.count(swing => swing.just_misses(square)))
 }
 
 // If the survivors alone gave the route away, the puzzle would only be a maze.

@@ -2,7 +2,7 @@
 import random { Rng }
 import ./artwork { Lean }
 import ./furniture { Thing }
-import ./generator { Grade }
+import ./generator { Grade, narrowest_escape_first }
 import ./puzzle { Puzzle }
 import ./reasoning { deduce }
 import ./scene { Clue, Fate }
@@ -23,7 +23,7 @@ pub fn Incident.new(grade: Grade, number: Int) -> Incident {
   // The grade is the look-ahead that I need, whether or not I know that a swing just missed the
   // cake.
   claim is_graded_truly(result, none)
-  claim any exhibit in result.exhibits { exhibit.thing == :wedding_cake }
+  claim has_cake(result.exhibits)
   claim every exhibit in result.exhibits {
     if exhibit.thing == :wedding_cake { is_graded_truly(result, exhibit.square) }
   }
@@ -40,17 +40,6 @@ spec fn is_graded_truly(incident: Incident, near_miss: Square?) -> Bool {
     and deduction.look_ahead == incident.grade.look_ahead
 }
 
-// The standing squares, from the one that most swings just missed. This order is all that the
-// furniture gets from the answer.
-fn narrowest_escape_first(puzzle: Puzzle) -> List<Square> {
-  claim every square: Square {
-    result.has(square) == puzzle.scene.clues.has(Clue { square, fate: :standing })
-  }
-
-  puzzle.scene.squares(:standing)
-    .sorted_by(square => -puzzle.answer.count(swing => swing.just_misses(square)))
-}
-
 // The melon stall and the policeman always fall, and the wedding cake gets the first standing
 // square. All else is left to chance, so that it says nothing about the route. No thing appears
 // twice, so the report can speak of each by name.
@@ -58,6 +47,8 @@ fn furnish(take fallen: List<Square>, standing: List<Square>, edit rng: Rng) -> 
   claim is_in_reading_order(result)
   claim every square: Square { shows(result, square, :fallen) == (old fallen).has(square) }
   claim every square: Square { shows(result, square, :standing) == standing.has(square) }
+  claim has_cake_only_on(result, standing.first())
+  claim standing.is_empty() or has_cake(result)
 
   rng.shuffle(edit fallen)
   var extras = Thing.all.filter(thing => thing is not :melon_stall | :policeman | :wedding_cake)
@@ -69,6 +60,9 @@ fn furnish(take fallen: List<Square>, standing: List<Square>, edit rng: Rng) -> 
       shows(exhibits, at, :fallen) == (done > 0 and fallen.has(at))
         and shows(exhibits, at, :standing) == (done > 1 and standing.has(at))
     }
+
+    invariant not extras.has(:wedding_cake) and has_cake_only_on(exhibits, standing.first())
+    invariant if done > 1 and not standing.is_empty() { has_cake(exhibits) }
 
     squares = if fate == :fallen { fallen } else { standing }
     regulars: List<Thing> = if fate == :fallen {
@@ -83,6 +77,9 @@ fn furnish(take fallen: List<Square>, standing: List<Square>, edit rng: Rng) -> 
         shows(exhibits, at, shown)
           == (shows(earlier, at, shown) or (shown == fate and squares[..i].has(at)))
       }
+
+      invariant not extras.has(:wedding_cake) and has_cake_only_on(exhibits, standing.first())
+      invariant if fate == :standing and i > 0 { has_cake(exhibits) }
 
       thing = regulars.get(i) else extras.pop() else panic("there are more things than clues")
       exhibits.push(Exhibit {
@@ -100,6 +97,14 @@ fn furnish(take fallen: List<Square>, standing: List<Square>, edit rng: Rng) -> 
 
 spec fn shows(exhibits: [Exhibit], square: Square, fate: Fate) -> Bool {
   any exhibit in exhibits { exhibit.square == square and exhibit.fate == fate }
+}
+
+spec fn has_cake(exhibits: [Exhibit]) -> Bool {
+  any exhibit in exhibits { exhibit.thing == :wedding_cake }
+}
+
+spec fn has_cake_only_on(exhibits: [Exhibit], square: Square?) -> Bool {
+  every exhibit in exhibits { exhibit.thing != :wedding_cake or square == exhibit.square }
 }
 
 spec fn is_in_reading_order(exhibits: [Exhibit]) -> Bool {
