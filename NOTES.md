@@ -1,19 +1,7 @@
 # Notes
 
 ## Open questions about the spec
-- **How long is the sofa, and what counts as its sweep?** The spec doesn't say. Here the riders stop
-  on street crossings, two squares apart, and a swing flattens every square that the sofa passes over
-  any part of. That's a block and the ring of squares around it, except for the far crossing.
-- **Is the solver told where the trip began and ended?** Here, yes, and who swung first and last.
-  The number of swings isn't given, and the route is unique without it.
-- **What counts as looking N swings ahead?** The spec doesn't say. Here it's following a swing, from
-  either end, for up to N swings counting itself, until it's stuck, the other end is stuck, something
-  fallen is cut off, or the ends meet too soon. README.md's "What counts as a look" has it exactly.
-- **Within one swing, what falls first?** Here, whichever square's middle the sofa comes round to
-  first, since that's where things are drawn. Going by when it first enters a square would swap two
-  neighboring lines in about 1 report in 40, such as easy case 16's.
-- **What is "an earlier position"?** The same three squares, whichever way round. The riders may
-  revisit a crossing, and the sofa may sweep a square again.
+None.
 
 ## Rules that must always hold
 1. The answer is a trip that the riders could make: they take turns, swing quarter circles, stay on
@@ -32,6 +20,13 @@
 8. Nothing that I need is washed out, covered up or off the page.
 
 ## Other rules
+- The riders stop on street crossings, two squares apart. A swing flattens the eight squares that
+  the sofa passes over any part of: a block and the ring around it, except for the far crossing.
+- The sheet shows where the trip began and ended, and who swung first and last. It doesn't give the
+  number of swings, and the route is unique without it.
+- A look is just what README.md's "What counts as a look" says.
+- An earlier position is the same three squares, whichever way round. The riders may revisit a
+  crossing, and the sofa may sweep a square again.
 - Pinkerton, in pink, always swings first. Bluett is in blue.
 - The sofa starts on a street at the edge of the map, and doesn't finish touching where it started.
 - A square holds at most one thing, and there's none under the sofa's start or finish. No kind of
@@ -43,6 +38,8 @@
   thing gets, and which way it falls, is left to chance.
 - On the answer page, tracks run over fallen things and may hide most of a drawing. They leave its
   burst, and every word on the map, clear enough to read.
+- In a browser the pages are grainy, overprinted and slightly misaligned. Their lines and words print
+  sharp.
 - The things are written into the sheet's SVG in reading order.
 - The standing things alone never settle the route. Some clues may be redundant.
 - A map has at most 24 things, of which at most 14 have fallen.
