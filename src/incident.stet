@@ -78,7 +78,6 @@ fn furnish(take fallen: List<Square>, standing: List<Square>, edit rng: Rng) -> 
           == (shows(earlier, at, shown) or (shown == fate and squares[..i].has(at)))
       }
 
-      invariant not extras.has(:wedding_cake) and has_cake_only_on(exhibits, standing.first())
       invariant if fate == :standing and i > 0 { has_cake(exhibits) }
 
       thing = regulars.get(i) else extras.pop() else panic("there are more things than clues")

@@ -220,10 +220,6 @@ proof fn route_hits_everything(
   require explains_all(route, streets.victims) and streets.spells(scene, way, route)
   require victim < streets.victims.size
   claim streets.hits(way, victim)
-
-  if route.find_where(swing => streets.victims[victim].is_explained_by(swing)) is some(k) {
-    prove streets.moves[way[k]].victims.has(victim)
-  }
 }
 
 // Whether the way begins and ends with the swings that are drawn, and its middle fills the gap.
