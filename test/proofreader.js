@@ -44,7 +44,7 @@ function proofread(svg) {
 
     // Any other mark has to show wherever no later one lies on it. A speck could fill a sliver.
     const everything = together();
-    const places = placesOf(everything, marks.length);
+    const places = placesOf(everything, marks.length).map((pixels) => withoutSeams(pixels, everything));
     places.forEach((pixels, index) => {
       if (pixels.length >= 50) requireShown(marks[index], "a mark", pixels, 0.7);
     });
@@ -81,7 +81,7 @@ function marksOf(svg) {
   });
 }
 
-// Neighbors get very different colors, so that a blurred edge isn't taken for a third mark.
+// Neighbors get very different colors, so that their blurred edge is neither one's.
 const colorOf = (index) => Math.imul(index + 1, 0x9e3779b1) & 0xffffff;
 
 // Just the chosen marks, each in a flat color of its own, to show where they belong on the paper.
@@ -109,6 +109,11 @@ function placesOf(stencilPixels, count) {
   });
 
   return places;
+}
+
+// Where two marks meet, a line of pixels has a mix of their colors, which may be a third mark's.
+function withoutSeams(pixels, stencilPixels) {
+  return pixels.filter((i) => [i + 1, i + WIDTH].every((j) => stencilPixels[j] == stencilPixels[i]));
 }
 
 // The share of a mark's pixels that have its ink, or that are bare if it's white.
