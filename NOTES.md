@@ -14,10 +14,16 @@ None.
 5. My puzzle has an answer page, which belongs to it. Each rider's track is in one ink, and the
    report lists every casualty once, in the order that they fell.
 6. The puzzle page doesn't give the answer away.
-7. Both pages show both riders and every clue, whether or not my viewer blends the inks. Every
-   track, arrow, number, burst and word is in its own ink. Only the color where inks overlap may
-   differ.
-8. Nothing that I need is washed out, covered up or off the page.
+7. The sheet and the answer show both riders and every clue, whether or not my viewer blends the
+   inks. On those and on the hint page, every track, arrow, number, burst and word is in its own ink.
+   Only the color where inks overlap may differ.
+8. Nothing that I need is washed out, covered up or off the page, on any of the three pages.
+9. A hint is true, I can check it from the sheet and my right swings alone, and it never looks
+   further ahead than my grade.
+10. I get no more than I asked for. A nudge or a hint page gives no swing of the route, and
+    `--hint swing` gives just one.
+11. A run that's cut short never leaves a new sheet without its answer, or without the hint page that
+    I asked for.
 
 ## Other rules
 - The riders stop on street crossings, two squares apart. A swing flattens the eight squares that
@@ -45,5 +51,13 @@ None.
 - A map has at most 24 things, of which at most 14 have fallen.
 - A casualty is reported at the first swing that hits it, against the rider who was swinging. Within
   a swing, casualties are in the order that the sofa comes round to the middles of their squares.
-- A run that's cut short may leave the answer page alone. It prints no name until both are saved.
+- A run that's cut short may leave the answer page or the hint page without the sheet. It prints no
+  name until all are saved.
 - A case number is from 0 to 999,999,999,999, and a random one is below a million.
+- Every entry of `--start` and `--end` has to be a quarter circle on from the entry before, even after
+  a wrong one. If one isn't, the run is refused, and no swing is called wrong. The refusal names the
+  first such entry as it was typed, START's before END's.
+- An empty `--start` or `--end` lists no swings. Spaces around an entry are ignored, and an empty entry
+  is refused.
+- The hint page's picture has no letters or numbers on its edges, and isn't part of the case's map.
+- A run without `--hint-page` leaves an earlier hint page where it is.
