@@ -9,11 +9,13 @@
 // A solver who knows that the cake was just missed counts that as one more fallen thing.
 // README.md says exactly what a look of N swings takes in, so keep it in step with this file.
 //
-// The parts hold the proof that it never guesses.
-part ways, routes
+// The parts `ways` and `routes` hold the proof that it never guesses, and `inference` takes one
+// step for a hint.
+part ways, routes, inference
 
 import ./scene { Fate, Scene, is_possible_trip, obeys_the_rules }
 import ./sofa { Sofa, Square, Swing }
+import ./workings { Direction, Workings }
 
 pub data Deduction { route: List<Swing>, look_ahead: Int }
 
@@ -89,11 +91,6 @@ fn victims_in(scene: Scene, near_miss: Square?) -> List<Victim> {
 type Place = Size
 
 fn place_of(sofa: Sofa, scene: Scene) -> Place { sofa.middle().y * scene.size + sofa.middle().x }
-
-table Direction | opposite: Direction {
-  forward       | :backward
-  backward      | :forward
-}
 
 // A swing that spares everything standing. Its victims are indexes into the streets' victims.
 data Move { swing: Swing, before: Place, after: Place, victims: List<Size> }

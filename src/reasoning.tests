@@ -2,7 +2,7 @@ import random
 import ./plain_reasoning
 import ./puzzle { Puzzle }
 import ./scene { Clue, fate_of }
-import ./sketches { route, scene_of, square }
+import ./sketches { all_workings, penciled, route, scene_of, square }
 import ./sofa { all_squares }
 
 const short_way = "A1 C1 C3 E3 E5"
@@ -91,5 +91,27 @@ test "a plain model needs the same look when both know of a near miss" (seed: u3
   for look in 1..=4 {
     expect deduce(scene, look, cake)?.route
       == if plain_reasoning.is_solvable(scene, look, cake) { trip } else { none }
+  }
+}
+
+test "the next step is at the easier end, and at the start if they're as easy" {
+  (scene, trip) = (scene_of(7, short_way, standing: "G3 A3"), route(short_way))
+  expect infer(scene, Workings {}, 9)
+    == Inference { direction: :forward, swing: trip[0], look_ahead: 1 }
+  expect infer(scene, penciled(trip, 2, 0), 9)
+    == Inference { direction: :backward, swing: trip[2], look_ahead: 1 }
+  expect infer(scene, penciled(trip, 2, 1), 9) is none
+}
+
+// The solver takes its steps in one order, and a person may have got further at either end.
+test "no right swings make the next step harder than the scene's hardest" (seed: u32) {
+  (scene, trip) = random_case(seed)
+  deduction = deduce(scene, 40) else return
+  for workings in all_workings(trip) {
+    inference = infer(scene, workings, deduction.look_ahead) else panic("there's a step")
+    expect inference.swing == match inference.direction {
+      :forward => trip[workings.outward.size]
+      :backward => trip[trip.size - 1 - workings.homeward.size]
+    }
   }
 }

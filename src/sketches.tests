@@ -1,6 +1,7 @@
 // Scenes and routes that tests can write out by hand.
 import ./scene { Clue, Scene }
 import ./sofa { Sofa, Square, Swing }
+import ./workings { Workings }
 
 // Reads a square's name, such as C3.
 pub fn square(name: Str) -> Square {
@@ -23,4 +24,22 @@ pub fn scene_of(size: Int, trip: Str, fallen: Str = "", standing: Str = "") -> S
   clues = fallen.words().map(name => Clue { square: square(name), fate: :fallen })
     + standing.words().map(name => Clue { square: square(name), fate: :standing })
   Scene { size, start, finish: swings[swings.size - 1].after(), clues }
+}
+
+// The route's first few swings and its last few.
+pub fn penciled(swings: [Swing], from_start: Int, from_end: Int) -> Workings {
+  Workings {
+    outward: swings.first_items(from_start),
+    homeward: swings.last_items(from_end).reversed(),
+  }
+}
+
+// Each way to have some of the route penciled in, with a gap left.
+pub fn all_workings(swings: [Swing]) -> List<Workings> {
+  var all = List<Workings>()
+  for from_start in 0..swings.size {
+    for from_end in 0..swings.size - from_start { all.push(penciled(swings, from_start, from_end)) }
+  }
+
+  all
 }
