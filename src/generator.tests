@@ -1,5 +1,6 @@
 import random
 import ./plain_reasoning
+import ./reasoning { infer }
 import ./sketches
 
 fn generated(grade: Grade, seed: Int) -> Puzzle {
@@ -67,4 +68,14 @@ test "a puzzle that its standing things settle is only a maze" {
   route = sketches.route(trip)
   expect not casualties_matter(sketches.scene_of(7, trip, fallen: "D4", standing: "E1 A3"), route)
   expect casualties_matter(sketches.scene_of(7, trip, fallen: "D4", standing: "A3"), route)
+}
+
+test "from any right swings, a plain model takes the same step within the grade's look-ahead" {
+  set_time_limit(120s)
+  grade = each(Grade.all)
+  puzzle = generated(grade, each(1, 2))
+  for workings in sketches.all_workings(puzzle.answer) {
+    inference = infer(puzzle.scene, workings, grade.look_ahead) else panic("there's a step")
+    expect inference == plain_reasoning.next_step(puzzle.scene, workings, grade.look_ahead)
+  }
 }

@@ -97,9 +97,10 @@ test "a plain model needs the same look when both know of a near miss" (seed: u3
 test "the next step is at the easier end, and at the start if they're as easy" {
   (scene, trip) = (scene_of(7, short_way, standing: "G3 A3"), route(short_way))
   expect infer(scene, Workings {}, 9)
-    == Inference { direction: :forward, swing: trip[0], look_ahead: 1 }
+    == Inference { direction: :forward, swing: trip[0], look_ahead: 1, reasons: [] }
+  reason = Reason { crossings: [square("G3")], grief: :hits(square("G3")) }
   expect infer(scene, penciled(trip, 2, 0), 9)
-    == Inference { direction: :backward, swing: trip[2], look_ahead: 1 }
+    == Inference { direction: :backward, swing: trip[2], look_ahead: 1, reasons: [reason] }
   expect infer(scene, penciled(trip, 2, 1), 9) is none
 }
 
@@ -113,5 +114,15 @@ test "no right swings make the next step harder than the scene's hardest" (seed:
       :forward => trip[workings.outward.size]
       :backward => trip[trip.size - 1 - workings.homeward.size]
     }
+  }
+}
+
+// These scenes have up to 60 things in no order, so a swing often hits or cuts off several.
+test "a plain model takes the same next step, for the same reasons" (seed: u32) {
+  set_time_limit(120s)
+  (scene, trip) = random_case(seed)
+  if deduce(scene, 6) is none { return }
+  for workings in all_workings(trip) {
+    expect infer(scene, workings, 6) == plain_reasoning.next_step(scene, workings, 6)
   }
 }

@@ -14,6 +14,9 @@ pub data Square { x: Coordinate, y: Coordinate }
 // The square's name on the printed map, such as C4.
 pub fn Square.name(self) -> Text { "{column_name(@x)}{@y + 1}" }
 
+// A key that sorts squares into reading order.
+pub fn Square.reading_order(self) -> (Coordinate, Coordinate) { (@y, @x) }
+
 pub fn column_name(x: Coordinate) -> Text { "{Char(u8(65 + x))}" }
 
 // Every square of a map, in reading order.
