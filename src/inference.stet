@@ -16,6 +16,14 @@ pub type Grief =
   | strands_other_end
   | cuts_off(Square)
 
+// The square of the thing that it's about, if there is one.
+pub fn Grief.square(self) -> Square? {
+  match self {
+    :hits(square) | :joins_without(square) | :cuts_off(square) => square
+    :repeats | :strands_other_end => none
+  }
+}
+
 // Takes the shortest look that will do, and goes forward on a tie. The workings have to be right.
 // Returns none if their ends have met, or if looking `max_look_ahead` swings ahead isn't enough.
 pub fn infer(scene: Scene, workings: Workings, max_look_ahead: Int) -> Inference? {

@@ -4,9 +4,12 @@ import random
 import system
 import ./answer_page { answer_page }
 import ./generator { Grade }
+import ./hint_words { help_lines }
+import ./hints { Amount, help }
 import ./incident { Incident }
 import ./puzzle_page { puzzle_page }
 import ./report { Report }
+import ./workings { Workings }
 
 // This is as many digits as the masthead has room for.
 type CaseNumber = Int where 0 <= it <= 999_999_999_999
@@ -16,18 +19,30 @@ data Options {
   grade: Grade = :medium,  // how far ahead the solver has to look
   case: CaseNumber?,       // which puzzle to make, instead of a random one
   out: cli.File?,          // the folder to write to, instead of this one
+  hint: Amount?,           // print help with a case, and save nothing
 }
+  where hint is none or case is not none, "--hint needs --case",
+    hint is none or out is none, "--hint saves nothing, so it can't take --out"
 
 Options is cli.Cli {
-  grade as "-g --grade", case as "-c --case N", out as "-o --out FOLDER"
+  grade as "-g --grade", case as "-c --case N", out as "-o --out FOLDER", hint as "--hint"
 }
 
 fn main() -> u8 {
   options = cli.read<Options>("sofa") catch e { return cli.report(e) }
+  incident = Incident(options.grade, options.case else Random.below(1_000_000))
+  if options.hint is some(amount) {
+    print_help(incident, amount)
+    return 0
+  }
+
   folder: Path = options.out?.path() else "."
-  number = options.case else Random.below(1_000_000)
-  write_case(folder, Incident(options.grade, number)) catch e { return io.report(1, "sofa: {e}") }
+  write_case(folder, incident) catch e { return io.report(1, "sofa: {e}") }
   0
+}
+
+fn print_help(incident: Incident, amount: Amount) {
+  for line in help_lines(incident, help(incident, Workings {}, amount)) { Console.print(line) }
 }
 
 fn write_case(folder: Path, incident: Incident) {

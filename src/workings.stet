@@ -32,3 +32,9 @@ pub data Workings { outward: List<Swing> = [], homeward: List<Swing> = [] }
 pub fn Workings.swings(self, direction: Direction) -> [Swing] {
   if direction == :forward { @outward } else { @homeward }
 }
+
+pub fn Workings.size(self) -> Int { @outward.size + @homeward.size }
+
+pub fn Workings.add(edit self, swing: Swing, direction: Direction) {
+  if direction == :forward { @outward.push(swing) } else { @homeward.push(swing) }
+}
