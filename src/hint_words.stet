@@ -3,12 +3,13 @@ import ./hints { Help, Hint, Nudge }
 import ./incident { Exhibit, Incident }
 import ./reasoning { Grief }
 import ./sofa { Square }
-import ./workings { Direction }
+import ./workings { Direction, Mistake }
 
 pub fn help_lines(incident: Incident, help: Help) -> List<Text> {
   grade = incident.grade.name
   var lines: List<Text> = ["{grade[..1].upper_ascii()}{grade[1..]} case {incident.number}"]
   match help {
+    :wrong(mistakes) => lines.append(mistakes.map(mistake => mistake_line(mistake)))
     :solved => lines.push("Solved.")
     :nudge(nudge) => lines.push(nudge_line(nudge))
     :swing(hint) => lines.append(hint_lines(hint, incident.exhibits))
@@ -19,6 +20,10 @@ pub fn help_lines(incident: Incident, help: Help) -> List<Text> {
   }
 
   lines
+}
+
+fn mistake_line(mistake: Mistake) -> Text {
+  "From {end_name(mistake.direction)}, swing {mistake.number} ({mistake.crossing.name()}) is wrong."
 }
 
 pub fn nudge_line(nudge: Nudge) -> Text {

@@ -5,7 +5,7 @@ import ./reasoning { Inference, infer }
 import ./scene { Scene }
 import ./sofa { Square }
 import ./street_map { Rider, rider_on }
-import ./workings { Direction, Workings }
+import ./workings { Direction, Mistake, Workings }
 
 pub type Amount = nudge | swing | all
 
@@ -20,9 +20,11 @@ pub data Nudge {
 
 pub data Hint { nudge: Nudge, inference: Inference }
 
-pub type Help = solved | nudge(Nudge) | swing(Hint) | all(List<Hint>)
+pub type Help = wrong(List<Mistake>) | solved | nudge(Nudge) | swing(Hint) | all(List<Hint>)
 
 pub fn help(incident: Incident, workings: Workings, amount: Amount) -> Help {
+  mistakes = workings.mistakes(incident.puzzle.answer)
+  if not mistakes.is_empty() { return :wrong(mistakes) }
   if workings.size() >= incident.puzzle.answer.size { return :solved }
   match amount {
     :nudge => :nudge(next_hint(incident.grade, incident.puzzle.scene, workings).nudge)

@@ -9,7 +9,7 @@ import ./hints { Amount, help }
 import ./incident { Incident }
 import ./puzzle_page { puzzle_page }
 import ./report { Report }
-import ./workings { Workings }
+import ./workings { NotASwing, Workings }
 
 // This is as many digits as the masthead has room for.
 type CaseNumber = Int where 0 <= it <= 999_999_999_999
@@ -20,19 +20,30 @@ data Options {
   case: CaseNumber?,       // which puzzle to make, instead of a random one
   out: cli.File?,          // the folder to write to, instead of this one
   hint: Amount?,           // print help with a case, and save nothing
+  start: Text?,            // the crossings that your swings from START land on, such as C9,C7
+  end: Text?,              // the crossings that the riders came from, last swing first
 }
   where hint is none or case is not none, "--hint needs --case",
-    hint is none or out is none, "--hint saves nothing, so it can't take --out"
+    hint is none or out is none, "--hint saves nothing, so it can't take --out",
+    hint is not none or (start is none and end is none), "--start and --end need --hint"
 
 Options is cli.Cli {
-  grade as "-g --grade", case as "-c --case N", out as "-o --out FOLDER", hint as "--hint"
+  grade as "-g --grade",
+  case as "-c --case N",
+  out as "-o --out FOLDER",
+  hint as "--hint",
+  start as "--start CROSSINGS",
+  end as "--end CROSSINGS"
 }
 
 fn main() -> u8 {
   options = cli.read<Options>("sofa") catch e { return cli.report(e) }
   incident = Incident(options.grade, options.case else Random.below(1_000_000))
   if options.hint is some(amount) {
-    print_help(incident, amount)
+    print_help(incident, amount, options.start else "", options.end else "") catch e {
+      return refuse(e)
+    }
+
     return 0
   }
 
@@ -41,8 +52,17 @@ fn main() -> u8 {
   0
 }
 
-fn print_help(incident: Incident, amount: Amount) {
-  for line in help_lines(incident, help(incident, Workings {}, amount)) { Console.print(line) }
+fn print_help(incident: Incident, amount: Amount, from_start: Str, from_end: Str) {
+  workings = Workings.read(incident.puzzle.scene, from_start, from_end)
+  for line in help_lines(incident, help(incident, workings, amount)) { Console.print(line) }
+}
+
+fn refuse(e: NotASwing) -> u8 {
+  option: Literal = if e.direction == :forward { "--start" } else { "--end" }
+  io.report(
+    2,
+    "sofa: entry {e.number} of {option}, {e.entry}, isn't a quarter circle on the map for the rider whose turn it is",
+  )
 }
 
 fn write_case(folder: Path, incident: Incident) {

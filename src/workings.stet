@@ -1,4 +1,5 @@
 // The swings that a solver has penciled in, from each end of the route.
+import ./scene { Scene }
 import ./sofa { MapSize, Sofa, Square, Swing }
 
 // The route is worked forward from START, and backward from END.
@@ -37,4 +38,51 @@ pub fn Workings.size(self) -> Int { @outward.size + @homeward.size }
 
 pub fn Workings.add(edit self, swing: Swing, direction: Direction) {
   if direction == :forward { @outward.push(swing) } else { @homeward.push(swing) }
+}
+
+// An entry in a list of crossings that the rider whose turn it is couldn't swing to or from.
+pub data NotASwing { direction: Direction, number: Int, entry: Text }
+
+// Reads the crossings from each end, such as "C9,C7". The swings needn't be right.
+pub fn Workings.read(scene: Scene, from_start: Str, from_end: Str) -> Workings {
+  Workings {
+    outward: read_swings(from_start, :forward, scene.start, scene.size),
+    homeward: read_swings(from_end, :backward, scene.finish, scene.size),
+  }
+}
+
+fn read_swings(list: Str, direction: Direction, end: Sofa, size: MapSize) -> List<Swing> {
+  var swings = List<Swing>(), sofa = end
+  if list.is_blank() { return swings }
+  for entry in list.split(',') {
+    name = entry.trim().upper_ascii()
+    choices = direction.swings_from(sofa, size)
+    swing = choices.first_where(choice => direction.crossing(choice).name() == name)
+      else fail NotASwing { direction, number: swings.size + 1, entry }
+    swings.push(swing)
+    sofa = direction.beyond(swing)
+  }
+
+  swings
+}
+
+// `number` counts from 1 at the swing's own end.
+pub data Mistake { direction: Direction, number: Int, crossing: Square }
+
+// The first swing from each end that leaves the route or runs past its far end, START's first.
+pub fn Workings.mistakes(self, route: [Swing]) -> List<Mistake> {
+  var found = List<Mistake>()
+  if first_mistake(@outward, route, :forward) is some(mistake) { found.push(mistake) }
+  if first_mistake(@homeward, route.reversed(), :backward) is some(mistake) { found.push(mistake) }
+  found
+}
+
+fn first_mistake(penciled: [Swing], right: [Swing], direction: Direction) -> Mistake? {
+  for i, swing in penciled {
+    if right.get(i) != swing {
+      return Mistake { direction, number: i + 1, crossing: direction.crossing(swing) }
+    }
+  }
+
+  none
 }
