@@ -33,6 +33,13 @@ pub fn help(incident: Incident, workings: Workings, amount: Amount) -> Help {
   }
 }
 
+// The nudges for the hint page, which leaves out the steps that only have to try a swing.
+pub fn paper_nudges(incident: Incident) -> List<Nudge> {
+  remaining_hints(incident, Workings {})
+    .map(hint => hint.nudge)
+    .filter(nudge => nudge.look_ahead >= 2)
+}
+
 fn remaining_hints(incident: Incident, take workings: Workings) -> List<Hint> {
   var hints = List<Hint>()
   while workings.size() < incident.puzzle.answer.size {
