@@ -4,8 +4,9 @@ import random
 import system
 import ./answer_page { answer_page }
 import ./generator { Grade }
+import ./hint_page { hint_page }
 import ./hint_words { help_lines }
-import ./hints { Amount, help }
+import ./hints { Amount, help, paper_nudges }
 import ./incident { Incident }
 import ./puzzle_page { puzzle_page }
 import ./report { Report }
@@ -19,12 +20,14 @@ data Options {
   grade: Grade = :medium,  // how far ahead the solver has to look
   case: CaseNumber?,       // which puzzle to make, instead of a random one
   out: cli.File?,          // the folder to write to, instead of this one
+  hint_page: Bool,         // also write a page of hints
   hint: Amount?,           // print help with a case, and save nothing
   start: Text?,            // the crossings that your swings from START land on, such as C9,C7
   end: Text?,              // the crossings that the riders came from, last swing first
 }
   where hint is none or case is not none, "--hint needs --case",
     hint is none or out is none, "--hint saves nothing, so it can't take --out",
+    hint is none or not hint_page, "--hint saves nothing, so it can't take --hint-page",
     hint is not none or (start is none and end is none), "--start and --end need --hint"
 
 Options is cli.Cli {
@@ -48,7 +51,7 @@ fn main() -> u8 {
   }
 
   folder: Path = options.out?.path() else "."
-  write_case(folder, incident) catch e { return io.report(1, "sofa: {e}") }
+  write_case(folder, incident, options.hint_page) catch e { return io.report(1, "sofa: {e}") }
   0
 }
 
@@ -65,7 +68,7 @@ fn refuse(e: NotASwing) -> u8 {
   )
 }
 
-fn write_case(folder: Path, incident: Incident) {
+fn write_case(folder: Path, incident: Incident, wants_hints: Bool) {
   var rng = random.new(incident.number)
   report = Report.on(incident, edit rng)
   sheet = puzzle_page(incident.grade, incident.number, incident.puzzle.scene, incident.exhibits)
@@ -74,13 +77,20 @@ fn write_case(folder: Path, incident: Incident) {
   name = "sofa-{incident.grade.name}-{incident.number}"
   sheet_path: Path = "{folder}/{name}.svg"
   answer_path: Path = "{folder}/{name}-answer.svg"
+  hints_path: Path = "{folder}/{name}-hints.svg"
 
-  // The answer goes first, so that a run that's cut short never leaves a sheet without one. The
-  // names come last, since printing to a closed pipe ends the program.
+  // The sheet goes last, so that a run that's cut short never leaves it without the other pages.
+  // The names come after that, since printing to a closed pipe ends the program.
   io.make_folders(folder)
   io.save(answer_path, answer)
+  if wants_hints {
+    hints = hint_page(incident.grade, incident.number, paper_nudges(incident)).svg(edit rng)
+    io.save(hints_path, hints)
+  }
+
   io.save(sheet_path, sheet)
   for path in [sheet_path, answer_path] { print_name(path) }
+  if wants_hints { print_name(hints_path) }
 }
 
 // A name that isn't UTF-8 has escapes in its text, so this prints the system's own bytes.

@@ -26,6 +26,7 @@ test "a bad option exits with 2" with scenarios {
     "--hint nudge",
     "--case 7 --hint everything",
     "--case 7 --hint nudge --out sheets",
+    "--case 7 --hint nudge --hint-page",
     "--grade easy --case 16 --start C9",
     "--grade easy --case 16 --end G7",
   )
@@ -67,6 +68,42 @@ test "whatever stops a run, a sheet has its answer, and nothing is named until b
 
     if sheet { expect answer }
     if result.exit_code == 0 or result.stdout != "" { expect sheet and answer }
+  })
+}
+
+test "--hint-page adds a third page, and changes neither of the others" with scenarios {
+  with_tool(() => {
+    expect run_command("--grade fiendish --case 373 --hint-page --out sheets") == CommandResult {
+      stdout: "sheets/sofa-fiendish-373.svg\nsheets/sofa-fiendish-373-answer.svg\n"
+        + "sheets/sofa-fiendish-373-hints.svg\n",
+    }
+
+    hints = read_file("sheets/sofa-fiendish-373-hints.svg") else panic("it was written")
+    expect hints.starts_with("<svg ")
+      and hints.contains("Case 373")
+      and hints.contains("look 8 ahead.")
+
+    expect run_command("--grade fiendish --case 373").exit_code == 0
+    expect read_file("sofa-fiendish-373-hints.svg") is none
+    for name in ["sofa-fiendish-373.svg", "sofa-fiendish-373-answer.svg"] {
+      expect read_file(name) == read_file("sheets/{name}")
+    }
+  })
+}
+
+test "whatever stops a run, a sheet has the hint page that was asked for too" with scenarios {
+  set_time_limit(120s)
+  with_tool(() => {
+    _ = run_command("--grade easy --case 7 --hint-page --out whole")
+    result = simulate(() => run_command("--grade easy --case 7 --hint-page"))
+    [sheet, answer, hints] = ["", "-answer", "-hints"].map(ending => {
+      saved = read_file("sofa-easy-7{ending}.svg")
+      expect saved is none or saved == read_file("whole/sofa-easy-7{ending}.svg")
+      saved is not none
+    }) else panic("there are three pages")
+
+    if sheet { expect answer and hints }
+    if result.exit_code == 0 or result.stdout != "" { expect sheet and answer and hints }
   })
 }
 
