@@ -20,8 +20,8 @@ def chromium(*options):
     return subprocess.run(command, check=True, capture_output=True, text=True, timeout=120).stdout
 
 
-def pages(grade, case):
-    command = [os.environ["PROGRAM"], "--grade", grade, "--case", str(case)]
+def pages(grade, case, *options):
+    command = [os.environ["PROGRAM"], "--grade", grade, "--case", str(case), *options]
     printed = subprocess.run(command, check=True, capture_output=True, text=True).stdout
     return [Path(name) for name in printed.split()]
 
@@ -55,9 +55,12 @@ if not CHROMIUM:
     sys.exit()
 
 CASES = [("easy", 16), ("medium", 7), ("hard", 116), ("fiendish", 372), ("fiendish", 999_999_999_999)]
-faults = [f"{page}: {fault}" for case in CASES for page in pages(*case) for fault in faults_of(page)]
+# Hint pages differ only in their lists, and this is the longest of the first 4,000 fiendish ones.
+hint_page = pages("fiendish", 2926, "--hint-page")[2]
+to_look_at = [page for case in CASES for page in pages(*case)] + [hint_page]
+faults = [f"{page}: {fault}" for page in to_look_at for fault in faults_of(page)]
 assert not faults, "\n" + "\n".join(faults)
 
-for page in pages("medium", 7):
+for page in *pages("medium", 7), hint_page:
     for paper in "A4", "letter":
         check_printing(page, paper)

@@ -1,5 +1,5 @@
 #!/usr/bin/env python3
-"""Solves printed sheets from their pictures alone, and compares that with the answer pages."""
+"""Solves printed sheets from their pictures alone, and compares that with the answers and hints."""
 import math
 import os
 import re
@@ -138,12 +138,38 @@ def midway(pair):
 
 def run(*options):
     command = [os.environ["PROGRAM"], *options]
-    return subprocess.run(command, check=True, capture_output=True, text=True).stdout.split()
+    return subprocess.run(command, check=True, capture_output=True, text=True).stdout.splitlines()
 
 
-for grade in "easy", "medium", "hard", "fiendish":
+NUDGE = r"From (START|END), swing (\d+) \((\w+)\): look (\d+) ahead\.(?: Watch (.+)\.)?"
+
+
+def check_hints(lines, stops, fallen, standing, longest_look):
+    """`stops` names the two crossings that the riders start on, and then each landing."""
+    assert lines[-1] == "Solved.", lines
+    drawn, looks = {"START": 0, "END": 0}, []
+    for hint in re.split(r"\n(?! )", "\n".join(lines[1:-1])):
+        nudge, *reasons, conclusion = hint.split("\n")
+        end, number, rider, look, watch = re.fullmatch(NUDGE, nudge).groups()
+        drawn[end] += 1
+        looks.append(int(look))
+        index = drawn[end] - 1 if end == "START" else len(stops) - 2 - drawn[end]
+        assert (int(number), rider) == (drawn[end], ["Pinkerton", "Bluett"][index % 2]), hint
+        motion = f"goes to {stops[index + 2]}" if end == "START" else f"came from {stops[index]}"
+        assert conclusion == f"  So {rider} {motion}.", hint
+
+        things = re.findall(r"(hits|misses|cuts off) the .+ at (\w+)\.", hint)
+        assert all(at in (standing if verb == "hits" else fallen) for verb, at in things), hint
+        named = sorted({at for _, at in things}, key=lambda at: (int(at[1:]), at[0]))
+        assert (watch or "") == ", ".join(named), hint
+        assert all(reason.partition(":")[0].count(",") < int(look) for reason in reasons), hint
+
+    assert sum(drawn.values()) == len(stops) - 2 and max(looks) == longest_look, lines
+
+
+for grade, look in ("easy", 2), ("medium", 4), ("hard", 6), ("fiendish", 8):
     for case in 0, 1, 2, 999_999_999_999:
-        sheet, answer = run("--grade", grade, "--case", str(case))
+        sheet, answer, hint_page = run("--grade", grade, "--case", str(case), "--hint-page")
         shown = read_map(sheet, *SHEET_MAP)
         assert read_map(answer, *ANSWER_MAP) == shown, answer
         size, start, finish, fallen, standing, names = shown
@@ -163,6 +189,24 @@ for grade in "easy", "medium", "hard", "fiendish":
         tags = {element.tag.removeprefix(SVG) for element in root.iter()}
         assert tags == set("svg style title defs pattern rect g path text".split()), (sheet, tags)
         assert not re.search(r"\b[A-M]\d", " ".join(root.itertext())), sheet
+
+        hints = run("--grade", grade, "--case", str(case), "--hint", "all")
+        stops = [names[stop] for stop in [*start, *routes[0]]]
+        check_hints(hints, stops, *({names[at] for at in things} for things in (fallen, standing)), look)
+
+        # The hint page has the harder nudges, and names no square outside them.
+        nudges = [line for line in hints if re.fullmatch(NUDGE, line) and "look 1 " not in line]
+        lines = [words for words, _, _ in texts(ElementTree.parse(hint_page).getroot())]
+        assert lines[-len(nudges) :] == nudges, hint_page
+        assert not re.search(r"\b[A-M]\d", " ".join(lines[: -len(nudges)])), hint_page
+
+# These lists circle a block for about as long as an argument can be.
+circling = "--start", "C9,C7" + ",A7,A9,C9,C7" * 10_000, "--end", "G7" + ",G9,I9,I7,G7" * 10_000
+assert run("--grade", "easy", "--case", "16", "--hint", "all", *circling) == [
+    "Easy case 16",
+    "From START, swing 3 (A7) is wrong.",
+    "From END, swing 2 (G9) is wrong.",
+]
 
 # A random case can be printed again from its number.
 first = run()
