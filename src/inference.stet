@@ -29,20 +29,67 @@ pub fn Grief.square(self) -> Square? {
 pub fn infer(scene: Scene, workings: Workings, max_look_ahead: Int) -> Inference? {
   require scene.start.is_on_a_street(scene.size) and scene.finish.is_on_a_street(scene.size)
 
-  streets = Streets.of(scene, victims_in(scene, none))
-  var pencil = Pencil.new(scene, streets)
-  for direction in Direction.all {
-    for swing in workings.swings(direction) { pencil.draw(streets.move_for(swing), direction) }
+  // It never guesses: the swing comes next in every route that the rules and the workings allow.
+  claim if result is some(inference) {
+    every route: List<Swing> {
+      if obeys_the_rules(scene, route) and has_ends(route, workings.outward, workings.homeward) {
+        number = workings.swings(inference.direction).size + 1
+        is_swing_number(route, inference.direction, number, inference.swing)
+      }
+    }
   }
 
+  claim if result is some(inference) { 1 <= inference.look_ahead <= max_look_ahead }
+
+  streets = Streets.of(scene, victims_in(scene, none))
+  var pencil = Pencil.of(scene, streets, workings.outward, workings.homeward)
   if pencil.is_joined() { return none }
   step = try pencil.easiest_step(streets, max_look_ahead)
+  proof forced_move_is_next(
+    scene, streets, pencil, workings.outward, workings.homeward, step.move, step.direction,
+  )
   (direction, look_ahead) = (step.direction, step.look_ahead)
   swing = streets.moves[step.move].swing
   reasons = direction.swings_from(direction.opposite.beyond(swing), scene.size)
     .filter(other => other != swing)
     .flat_map(other => pencil.reasons_against(scene, streets, [other], direction, look_ahead))
   Inference { direction, swing, look_ahead, reasons }
+}
+
+// The pencil of someone who has drawn these swings from each end.
+fn Pencil.of(scene: Scene, streets: Streets, outward: [Swing], homeward: [Swing]) -> Pencil {
+  proved require streets.is_map_of(scene) and streets.leaving.size == scene.size * scene.size
+  proved require scene.finish.is_on_a_street(scene.size)
+  claim result.has_both_ends() and result.follows(scene, streets, outward, homeward)
+
+  var pencil = Pencil.new(scene, streets)
+  proof blank_follows(scene, streets, pencil)
+  for at, swing in outward {
+    invariant pencil.has_both_ends() and pencil.follows(scene, streets, outward[..at], [])
+
+    spec earlier = pencil
+    pencil.draw(streets.move_for(swing), :forward)
+    proof drawing_follows(scene, streets, earlier, pencil, outward[..at], [], swing, :forward)
+  }
+
+  for at, swing in homeward {
+    invariant pencil.has_both_ends() and pencil.follows(scene, streets, outward, homeward[..at])
+
+    spec earlier = pencil
+    pencil.draw(streets.move_for(swing), :backward)
+    proof drawing_follows(
+      scene,
+      streets,
+      earlier,
+      pencil,
+      outward,
+      homeward[..at],
+      swing,
+      :backward,
+    )
+  }
+
+  pencil
 }
 
 // Spells out why a look of this many swings rules out the last swing of the line. The ones before
@@ -114,5 +161,7 @@ fn Pencil.unexplained(self, streets: Streets) -> List<(Square, Size)> {
 }
 
 fn Streets.move_for(self, swing: Swing) -> read Move {
-  @moves.first_where(move => move.swing == swing) else panic("the swing spares what's standing")
+  @moves[@index_of(swing) else panic("the swing spares what's standing")]
 }
+
+fn Streets.index_of(self, swing: Swing) -> Size? { @moves.find_where(move => move.swing == swing) }

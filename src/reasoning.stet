@@ -15,7 +15,7 @@ part ways, routes, inference
 
 import ./scene { Fate, Scene, is_possible_trip, obeys_the_rules }
 import ./sofa { Sofa, Square, Swing }
-import ./workings { Direction, Workings }
+import ./workings { Direction, Workings, has_ends, is_swing_number }
 
 pub data Deduction { route: List<Swing>, look_ahead: Int }
 
@@ -130,6 +130,7 @@ fn Streets.of(scene: Scene, to_explain: [Victim]) -> Streets {
   claim result.leaving.size == scene.size * scene.size
   claim result.victims == to_explain and result.hitting.size == to_explain.size
   claim result.has_every_move(scene)
+  claim every move in result.moves { move.stands_for(move.swing, scene, to_explain) }
 
   standing = scene.squares(:standing)
   place_count = scene.size * scene.size
@@ -144,6 +145,7 @@ fn Streets.of(scene: Scene, to_explain: [Victim]) -> Streets {
   swings = every_swing(scene)
   for at, swing in swings {
     invariant streets.leaving.size == place_count and streets.hitting.size == to_explain.size
+    invariant every move in streets.moves { move.stands_for(move.swing, scene, to_explain) }
     invariant every done in swings[..at] {
       if spares(done, standing) {
         any move in streets.moves { move.stands_for(done, scene, to_explain) }
@@ -255,6 +257,7 @@ fn Pencil.easiest_step(edit self, streets: Streets, max_look_ahead: Int) -> Step
   proved require @has_both_ends() and not @is_joined()
   claim self == old self
   claim if result is some(step) { @is_forced(streets, step.move, step.direction) }
+  claim if result is some(step) { 1 <= step.look_ahead <= max_look_ahead }
 
   for look_ahead in 1..=max_look_ahead {
     for direction in Direction.all {

@@ -307,3 +307,152 @@ proof fn only_route(
     joined_pencil_is_the_way(streets, pencil, outward, homeward, way)
   }
 }
+
+// The rest is for `infer`, which starts from someone's own swings.
+
+spec fn Streets.is_map_of(self, scene: Scene) -> Bool {
+  scene.start.is_on_a_street(scene.size)
+    and @has_every_move(scene)
+    and @hitting.size == @victims.size
+    and (every move in @moves { move.stands_for(move.swing, scene, @victims) })
+    and every route: List<Swing> {
+      if obeys_the_rules(scene, route) { explains_all(route, @victims) }
+    }
+}
+
+// Whether the pencil can be finished as each route that obeys the rules and has these ends.
+spec fn Pencil.follows(
+  self,
+  scene: Scene,
+  streets: Streets,
+  outward: [Swing],
+  homeward: [Swing],
+) -> Bool {
+  opaque
+  every route: List<Swing> {
+    if obeys_the_rules(scene, route) and has_ends(route, outward, homeward) {
+      @agrees_with(streets, outward, homeward, streets.way_of(scene, route))
+    }
+  }
+}
+
+proof fn way_spells_route(scene: Scene, streets: Streets, route: List<Swing>) {
+  require streets.is_map_of(scene) and obeys_the_rules(scene, route)
+  claim streets.spells(scene, streets.way_of(scene, route), route)
+  claim every k in 0..route.size {
+    streets.index_of(route[k]) == streets.way_of(scene, route)[k]
+  }
+
+  prove every swing in route { streets.has_move_for(swing, scene) }
+}
+
+proof fn blank_follows(scene: Scene, streets: Streets, blank: Pencil) {
+  require streets.is_map_of(scene) and blank.is_blank(scene, streets)
+  claim blank.follows(scene, streets, [], [])
+
+  prove every route: List<Swing> {
+    if obeys_the_rules(scene, route) {
+      blank.agrees_with(streets, [], [], streets.way_of(scene, route))
+    }
+  } by {
+    way = streets.way_of(scene, route)
+    way_spells_route(scene, streets, route)
+    route_is_a_way(scene, streets, blank, route, way)
+    prove every victim in 0..blank.hit_counts.size { streets.hits(way, victim) } by {
+      route_hits_everything(scene, streets, route, way, victim)
+    }
+  }
+}
+
+proof fn next_move_agrees(
+  streets: Streets,
+  pencil: Pencil,
+  drawn: Pencil,
+  outward: [Swing],
+  homeward: [Swing],
+  index: Size,
+  direction: Direction,
+  way: [Size],
+) {
+  require index < streets.moves.size and drawn.extends(pencil, streets.moves[index], direction)
+  require pencil.agrees_with(streets, outward, homeward, way)
+    and outward.size + homeward.size < way.size
+  require index
+    == if direction == :forward { way[outward.size] } else { way[way.size - 1 - homeward.size] }
+  claim match direction {
+    :forward => drawn.agrees_with(streets, outward + [streets.moves[index].swing], homeward, way)
+    :backward => drawn.agrees_with(streets, outward, homeward + [streets.moves[index].swing], way)
+  }
+
+  rest_finishes(
+    streets,
+    pencil,
+    drawn,
+    index,
+    direction,
+    way[outward.size..way.size - homeward.size],
+  )
+}
+
+proof fn drawing_follows(
+  scene: Scene,
+  streets: Streets,
+  pencil: Pencil,
+  drawn: Pencil,
+  outward: [Swing],
+  homeward: [Swing],
+  swing: Swing,
+  direction: Direction,
+) {
+  require streets.is_map_of(scene) and pencil.follows(scene, streets, outward, homeward)
+  require streets.index_of(swing) is some(index)
+    and drawn.extends(pencil, streets.moves[index], direction)
+
+  spec more_outward = if direction == :forward { outward + [swing] } else { outward }
+  spec more_homeward = if direction == :forward { homeward } else { homeward + [swing] }
+  claim drawn.follows(scene, streets, more_outward, more_homeward)
+
+  prove every route: List<Swing> {
+    if obeys_the_rules(scene, route) and has_ends(route, more_outward, more_homeward) {
+      drawn.agrees_with(streets, more_outward, more_homeward, streets.way_of(scene, route))
+    }
+  } by {
+    way_spells_route(scene, streets, route)
+    prove has_ends(route, outward, homeward)
+    next_move_agrees(
+      streets,
+      pencil,
+      drawn,
+      outward,
+      homeward,
+      streets.index_of(swing) else 0,
+      direction,
+      streets.way_of(scene, route),
+    )
+  }
+}
+
+proof fn forced_move_is_next(
+  scene: Scene,
+  streets: Streets,
+  pencil: Pencil,
+  outward: [Swing],
+  homeward: [Swing],
+  index: Size,
+  direction: Direction,
+) {
+  require streets.is_map_of(scene) and pencil.follows(scene, streets, outward, homeward)
+  require pencil.is_forced(streets, index, direction)
+  claim every route: List<Swing> {
+    if obeys_the_rules(scene, route) and has_ends(route, outward, homeward) {
+      number = 1 + if direction == :forward { outward.size } else { homeward.size }
+      index < streets.moves.size
+        and is_swing_number(route, direction, number, streets.moves[index].swing)
+    }
+  } by {
+    way = streets.way_of(scene, route)
+    way_spells_route(scene, streets, route)
+    prove pencil.agrees_with(streets, outward, homeward, way)
+    prove goes_by(way[outward.size..way.size - homeward.size], index, direction)
+  }
+}

@@ -34,6 +34,24 @@ pub fn Workings.swings(self, direction: Direction) -> [Swing] {
   if direction == :forward { @outward } else { @homeward }
 }
 
+// Whether the route has this swing at this count from one end, where the first is 1.
+pub spec fn is_swing_number(
+  route: [Swing],
+  direction: Direction,
+  number: Int,
+  swing: Swing,
+) -> Bool {
+  1 <= number <= route.size
+    and swing == if direction == :forward { route[number - 1] } else { route[route.size - number] }
+}
+
+// Whether the route begins and ends with these swings, and they don't overlap.
+pub spec fn has_ends(route: [Swing], outward: [Swing], homeward: [Swing]) -> Bool {
+  outward.size + homeward.size <= route.size
+    and (every k in 0..outward.size { route[k] == outward[k] })
+    and every k in 0..homeward.size { route[route.size - 1 - k] == homeward[k] }
+}
+
 pub fn Workings.size(self) -> Int { @outward.size + @homeward.size }
 
 pub fn Workings.add(edit self, swing: Swing, direction: Direction) {
