@@ -56,6 +56,8 @@ fn main() -> u8 {
 }
 
 fn print_help(incident: Incident, amount: Amount, from_start: Str, from_end: Str) {
+  claim never uses files
+
   workings = Workings.read(incident.puzzle.scene, from_start, from_end)
   for line in help_lines(incident, help(incident, workings, amount)) { Console.print(line) }
 }

@@ -52,6 +52,14 @@ pub spec fn has_ends(route: [Swing], outward: [Swing], homeward: [Swing]) -> Boo
     and every k in 0..homeward.size { route[route.size - 1 - k] == homeward[k] }
 }
 
+// Whether each swing is the route's, counting from its own end. The two lists may overlap.
+pub spec fn Workings.are_right(self, route: [Swing]) -> Bool {
+  @outward.size <= route.size
+    and @homeward.size <= route.size
+    and (every k in 0..@outward.size { route[k] == @outward[k] })
+    and every k in 0..@homeward.size { route[route.size - 1 - k] == @homeward[k] }
+}
+
 pub fn Workings.size(self) -> Int { @outward.size + @homeward.size }
 
 pub fn Workings.add(edit self, swing: Swing, direction: Direction) {
@@ -89,6 +97,16 @@ pub data Mistake { direction: Direction, number: Int, crossing: Square }
 
 // The first swing from each end that leaves the route or runs past its far end, START's first.
 pub fn Workings.mistakes(self, route: [Swing]) -> List<Mistake> {
+  claim result.is_empty() == @are_right(route)
+  claim every mistake in result {
+    swings = @swings(mistake.direction)
+    1 <= mistake.number <= swings.size
+      and mistake.crossing == mistake.direction.crossing(swings[mistake.number - 1])
+      and every k in 0..mistake.number {
+        is_swing_number(route, mistake.direction, k + 1, swings[k]) == (k + 1 < mistake.number)
+      }
+  }
+
   var found = List<Mistake>()
   if first_mistake(@outward, route, :forward) is some(mistake) { found.push(mistake) }
   if first_mistake(@homeward, route.reversed(), :backward) is some(mistake) { found.push(mistake) }
@@ -96,6 +114,9 @@ pub fn Workings.mistakes(self, route: [Swing]) -> List<Mistake> {
 }
 
 fn first_mistake(penciled: [Swing], right: [Swing], direction: Direction) -> Mistake? {
+  claim (result is none)
+    == every k in 0..penciled.size { k < right.size and right[k] == penciled[k] }
+
   for i, swing in penciled {
     if right.get(i) != swing {
       return Mistake { direction, number: i + 1, crossing: direction.crossing(swing) }
