@@ -24,3 +24,21 @@ test "a hint doesn't depend on the order of the scene's clues" (seed: u32) {
     expect next_hint(:easy, scene, workings) == next_hint(:easy, puzzle.scene, workings)
   }
 }
+
+// The proofs don't say that there's always a hint, or who swings.
+test "any right swings in any case get a nudge, for the rider whose turn it is" (
+  grade: Grade,
+  number: u32,
+) {
+  set_time_limit(120s)
+  incident = Incident(grade, number)
+  for workings in all_workings(incident.puzzle.answer) {
+    :nudge(nudge) = help(incident, workings, :nudge) else panic("it's not solved yet")
+    from_start = match nudge.direction {
+      :forward => nudge.number
+      :backward => incident.puzzle.answer.size + 1 - nudge.number
+    }
+
+    expect nudge.rider == if from_start % 2 == 1 { Rider.pinkerton } else { Rider.bluett }
+  }
+}
