@@ -60,4 +60,6 @@ None.
 - An empty `--start` or `--end` lists no swings. Spaces around an entry are ignored, and an empty entry
   is refused.
 - The hint page's picture has no letters or numbers on its edges, and isn't part of the case's map.
+- The hint page's nudges are for someone who has drawn just the swings before them. If I'm further on
+  at the other end, the same look is enough, but the things to watch may differ from `--hint nudge`'s.
 - A run without `--hint-page` leaves an earlier hint page where it is.
