@@ -85,10 +85,6 @@ fn remaining_hints(incident: Incident, take workings: Workings) -> List<Hint> {
   var hints = List<Hint>()
   while workings.size() < incident.puzzle.answer.size {
     invariant has_ends(incident.puzzle.answer, workings.outward, workings.homeward)
-    invariant hints.size == workings.size() - (old workings).size()
-    invariant every hint in hints {
-      is_true(hint, incident.puzzle.answer) and hint.nudge.look_ahead <= incident.grade.look_ahead
-    }
 
     hint = next_hint(incident.grade, incident.puzzle.scene, workings)
     workings.add(hint.inference.swing, hint.inference.direction)

@@ -73,6 +73,7 @@ fn Pencil.of(scene: Scene, streets: Streets, outward: [Swing], homeward: [Swing]
   }
 
   for at, swing in homeward {
+    // All of the outward swings are drawn by now.
     invariant pencil.has_both_ends() and pencil.follows(scene, streets, outward, homeward[..at])
 
     spec earlier = pencil

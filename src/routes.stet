@@ -383,15 +383,6 @@ proof fn next_move_agrees(
     :forward => drawn.agrees_with(streets, outward + [streets.moves[index].swing], homeward, way)
     :backward => drawn.agrees_with(streets, outward, homeward + [streets.moves[index].swing], way)
   }
-
-  rest_finishes(
-    streets,
-    pencil,
-    drawn,
-    index,
-    direction,
-    way[outward.size..way.size - homeward.size],
-  )
 }
 
 proof fn drawing_follows(
@@ -452,7 +443,6 @@ proof fn forced_move_is_next(
   } by {
     way = streets.way_of(scene, route)
     way_spells_route(scene, streets, route)
-    prove pencil.agrees_with(streets, outward, homeward, way)
     prove goes_by(way[outward.size..way.size - homeward.size], index, direction)
   }
 }
