@@ -327,8 +327,9 @@ fn Pencil.can_go_on(edit self, streets: Streets, direction: Direction, look: Int
   false
 }
 
-// Whether some swing that hits the victim has both a way in and a way out.
-fn Pencil.can_hit(edit self, streets: Streets, victim: Size, look: Int) -> Bool {
+// Whether some swing that hits the victim has both a way in and a way out. Making a puzzle
+// takes a tenth longer if this isn't inlined.
+inline fn Pencil.can_hit(edit self, streets: Streets, victim: Size, look: Int) -> Bool {
   claim self == old self
   claim if (old self).can_pass_over(streets, victim) { result }
 
