@@ -9,7 +9,8 @@ None.
    spares everything standing.
 2. No other route does that.
 3. I never have to guess, and the grade tells me how far ahead I have to look, even if I know about
-   the cake. The look-ahead is exactly the grade's, both with its near miss and without.
+   the cake. The look-ahead is exactly the grade's, both with its near miss and without. That goes
+   for what's left after a head start too.
 4. I can always tell which square a thing is in, and whether it has fallen.
 5. My puzzle has an answer page, which belongs to it. Each rider's track is in one ink, and the
    report lists every casualty once, in the order that they fell.
@@ -24,6 +25,8 @@ None.
     `--hint swing` gives just one.
 11. A run that's cut short never leaves a new sheet without its answer, or without the hint page that
     I asked for.
+12. Every swing of a head start is the answer's, and the sheet shows no more of the route than it says.
+13. With a head start drawn, I can still read every clue, both riders and every word.
 
 ## Other rules
 - The riders stop on street crossings, two squares apart. A swing flattens the eight squares that
@@ -63,3 +66,8 @@ None.
 - The hint page's nudges are for someone who has drawn just the swings before them. If I'm further on
   at the other end, the same look is enough, but the things to watch may differ from `--hint nudge`'s.
 - A run without `--hint-page` leaves an earlier hint page where it is.
+- `--head-start N` draws the most opening swings, up to N, that leave the rest of the puzzle at its
+  grade's look-ahead. So it draws fewer if N would do the last of the hardest steps for me, and only
+  the sheet says so. It always draws the first, which has no other way to go.
+- A head-start sheet is the plain sheet with the swings and one sentence added. It's saved in place of
+  the plain one, which is left alone, and the other pages are the same with it and without.
