@@ -90,9 +90,10 @@ fn plausible(scene: Scene, cake: Square?, near: Half, far: Half, look: Int) -> L
 }
 
 // Whether the two ends can be joined by someone who always looks this many swings ahead, and who
-// may know that a swing just missed the cake.
-pub fn is_solvable(scene: Scene, look: Int, cake: Square? = none) -> Bool {
-  var near: Half = [scene.start], far: Half = [scene.finish.reversed()], stuck_ends = 0
+// may know that a swing just missed the cake, or have the opening swings drawn for them.
+pub fn is_solvable(scene: Scene, look: Int, cake: Square? = none, opening: [Swing] = []) -> Bool {
+  var near: Half = [scene.start] + opening.map(swing => swing.after())
+  var far: Half = [scene.finish.reversed()], stuck_ends = 0
   while not tip(near).lies_like(tip(far)) {
     if plausible(scene, cake, near, far, look) is [swing] {
       near.push(swing.after())

@@ -22,19 +22,29 @@ pub data Deduction { route: List<Swing>, look_ahead: Int }
 // Returns none if looking `max_look_ahead` swings ahead isn't enough to find a route. Each swing is
 // settled by the shortest look that will do, and the result has the longest of those.
 // `near_miss` is a square that the solver knows to be the far crossing of some swing.
-pub fn deduce(scene: Scene, max_look_ahead: Int, near_miss: Square? = none) -> Deduction? {
+// `opening` is the swings from the start that are drawn already, which have to be right.
+pub fn deduce(
+  scene: Scene,
+  max_look_ahead: Int,
+  near_miss: Square? = none,
+  opening: [Swing] = [],
+) -> Deduction? {
   require scene.start.is_on_a_street(scene.size) and scene.finish.is_on_a_street(scene.size)
 
   // It never guesses: if it finds a route, then the rules allow no other.
   claim if result is some(deduction) {
     every route: List<Swing> {
-      if obeys_the_rules(scene, route) and bears_out(route, near_miss) { route == deduction.route }
+      if obeys_the_rules(scene, route)
+          and bears_out(route, near_miss)
+          and has_ends(route, opening, []) {
+        route == deduction.route
+      }
     }
   }
 
   streets = Streets.of(scene, victims_in(scene, near_miss))
-  var pencil = Pencil.new(scene, streets)
-  var outward = List<Swing>(), homeward = List<Swing>(), look_ahead = 0
+  var pencil = Pencil.of(scene, streets, opening, [])
+  var outward = copy opening, homeward = List<Swing>(), look_ahead = 0
   spec blank = pencil
   while not pencil.is_joined() {
     // What's been penciled in so far is part of every way to solve the scene.

@@ -94,6 +94,25 @@ test "a plain model needs the same look when both know of a near miss" (seed: u3
   }
 }
 
+test "swings that are drawn already take no look" {
+  (dead_end, trip) = (scene_of(7, short_way, standing: "G1 A3 G5"), route(short_way))
+  (count, look_ahead) = each((0, 2), (1, 2), (2, 2), (3, 0))
+  expect deduce(dead_end, 9, opening: trip[..count]) == Deduction { route: trip, look_ahead }
+}
+
+test "a plain model needs the same look after the same opening swings" (seed: u32, pick: u8) {
+  set_time_limit(120s)
+  (scene, trip) = random_case(seed)
+  missed = scene.squares(:standing).filter(at => trip.any(swing => swing.just_misses(at)))
+  opening = trip[..pick % trip.size]
+  for cake in [none, missed.first()] {
+    for look in 1..=4 {
+      expect deduce(scene, look, cake, opening)?.route
+        == if plain_reasoning.is_solvable(scene, look, cake, opening) { trip } else { none }
+    }
+  }
+}
+
 test "the next step is at the easier end, and at the start if they're as easy" {
   (scene, trip) = (scene_of(7, short_way, standing: "G3 A3"), route(short_way))
   expect infer(scene, Workings {}, 9)
