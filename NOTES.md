@@ -46,7 +46,8 @@ None.
   swing just missed, and no standing thing was just missed more often. Which square every other
   thing gets, and which way it falls, is left to chance.
 - On the answer page, tracks run over fallen things and may hide most of a drawing. They leave its
-  burst, and every word on the map, clear enough to read.
+  burst, and every word on the map, clear enough to read. A head start's tracks pass behind the
+  drawings, so only an arrow, a number or a landing's dot lies on one.
 - In a browser the pages are grainy, overprinted and slightly misaligned. Their lines and words print
   sharp.
 - The things are written into the sheet's SVG in reading order.

@@ -23,18 +23,25 @@ pub table Lean | sign: F64 {
 }
 
 pub fn draw_thing(edit page: Page, drawing: Drawing, fate: Fate, lean: Lean, cell: Cell) {
-  body = parts_of(drawing.body)
-  loose = parts_of(drawing.loose)
   match fate {
-    :standing => draw_parts(edit page, parts_of("line M14 88 L86 88") + body + loose, cell)
+    :standing => {
+      parts = parts_of("line M14 88 L86 88") + parts_of(drawing.body) + parts_of(drawing.loose)
+      draw_parts(edit page, parts, cell)
+    }
     :fallen => {
       page.cover(:pink, :fill(burst().placed(cell.placement())), 0.62)
-      heap = tossed(body, lean.sign * drawing.tilt, point(50.0, 60.0), point(80.0, 58.0))
-      flying =
-        tossed(loose, lean.sign * -28.0, point(50.0 - lean.sign * 19.0, 23.0), point(42.0, 28.0))
-      draw_parts(edit page, heap + flying, cell)
+      draw_wreck(edit page, drawing, lean, cell)
     }
   }
+}
+
+// A fallen thing, without its burst.
+pub fn draw_wreck(edit page: Page, drawing: Drawing, lean: Lean, cell: Cell) {
+  body = parts_of(drawing.body)
+  loose = parts_of(drawing.loose)
+  heap = tossed(body, lean.sign * drawing.tilt, point(50.0, 60.0), point(80.0, 58.0))
+  flying = tossed(loose, lean.sign * -28.0, point(50.0 - lean.sign * 19.0, 23.0), point(42.0, 28.0))
+  draw_parts(edit page, heap + flying, cell)
 }
 
 // Everything fallen lies on this, so that it's told by shape as well as by color.

@@ -91,7 +91,29 @@ fn Plates.has_to_itself(self, cell: Cell) -> Bool {
 fn Plates.burst_points_in(self, cell: Cell) -> Int {
   spots = List.filled_by(12, i => point(0.4 * cell.width, 0.0).rotated(30.0 * F64(i)))
   spots.count(spot => {
-    @top_at(cell.center.plus(spot), :pink) is some(top) and top.is_area and top.runs[0].size == 25
+    @top_at(cell.center.plus(spot), :pink) is some(top) and top.is_burst()
+  })
+}
+
+// The names of the squares where less than two thirds of what the plain page has drawn on a burst
+// is still on top.
+pub fn buried_wrecks(page: Page, plain: Page) -> List<Text> {
+  map = maps_on(plain)[0]
+  (plates, plain_plates) = (Plates.of(page), Plates.of(plain))
+  wrecks = sightings(plain).filter(thing => thing.fate == :fallen and map.holds(thing.at))
+  wrecks.filter_map(wreck => {
+    burst = plain_plates.patches.first_where(patch => patch.is_burst() and patch.covers(wreck.at))
+      else panic("it was sighted by its burst")
+    var drawn = 0, shown = 0
+    for i in 0..17 * 17 {
+      spot = wreck.at.plus(point(F64(i % 17 - 8), F64(i / 17 - 8)).times(0.05 * map.pitch()))
+      part = plain_plates.top_at(spot, :pink) else continue
+      if part.index <= burst.index { continue }
+      drawn += 1
+      if plates.top_at(spot, :pink)?.runs == part.runs { shown += 1 }
+    }
+
+    if 3 * shown >= 2 * drawn { none } else { map.name_at(wreck.at) }
   })
 }
 
@@ -106,6 +128,8 @@ data Patch {
   is_area: Bool,
   half_width: F64,
 }
+
+fn Patch.is_burst(self) -> Bool { @is_area and @runs[0].size == 25 }
 
 type Plates { patches: List<Patch> }
 

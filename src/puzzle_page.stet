@@ -1,19 +1,20 @@
-// The sheet that the solver gets. It's drawn from the scene and the exhibits, and isn't given the
-// answer. But one exhibit was placed from the answer: the cake is where a swing just missed.
+// The sheet that the solver gets. It's drawn from the scene, the exhibits and any head start, and
+// isn't given the answer. But one exhibit was placed from the answer: the cake is where a swing
+// just missed.
 import ./artwork { Cell, draw_thing }
 import ./figure { point }
 import ./furniture { Thing }
 import ./generator { Grade }
 import ./incident { Exhibit }
 import ./layout { draw_masthead, margin, text_width, write_paragraph }
-import ./press { Font, Page }
+import ./press { Font, Page, page_width }
 import ./scene { Fate, Scene }
 import ./sofa { Square, Swing, all_squares }
 import ./street_map {
   Grid, draw_map, draw_rider, draw_riders, draw_sofa, draw_streets, label_ends, label_seat,
   rider_on,
 }
-import ./tracks { draw_sweep, draw_track }
+import ./tracks { draw_opening, draw_sweep, draw_track }
 
 const heading = "Which Way the Sofa Went"
 
@@ -21,7 +22,13 @@ const story = "The sofa has arrived, and downtown would like an explanation. Two
   + "Pinkerton (P) and Bluett (B), carried it between them from START to END. Work out every swing, "
   + "and pencil in both of their tracks."
 
-pub fn puzzle_page(grade: Grade, number: Int, scene: Scene, exhibits: [Exhibit]) -> Page {
+pub fn puzzle_page(
+  grade: Grade,
+  number: Int,
+  scene: Scene,
+  exhibits: [Exhibit],
+  head_start: [Swing] = [],
+) -> Page {
   var page = Page("{heading}: {grade.name} case {number}")
   draw_masthead(edit page, heading, grade, number)
   _ = write_paragraph(edit page, story, point(margin, 33.0), text_width, Font {
@@ -31,12 +38,20 @@ pub fn puzzle_page(grade: Grade, number: Int, scene: Scene, exhibits: [Exhibit])
 
   grid = Grid { corner: point(22.0, 47.0), width: 166.0, size: scene.size }
   draw_map(edit page, grid, scene, exhibits)
+  draw_opening(edit page, grid, scene.start, head_start, exhibits)
   draw_riders(edit page, grid, scene)
   label_ends(edit page, grid, scene)
+  if not head_start.is_empty() { announce_head_start(edit page, head_start.size) }
   draw_sample_swing(edit page)
   write_rules(edit page, grade, scene)
   draw_key(edit page)
   page
+}
+
+fn announce_head_start(edit page: Page, count: Int) {
+  swings = if count == 1 { "swing is" } else { "{count} swings are" }
+  font = Font { face: :bold, size: 3.2, alignment: :middle }
+  page.write("The first {swings} drawn for you.", point(page_width / 2.0, 217.3), font)
 }
 
 fn rules(grade: Grade, scene: Scene) -> List<Text> {

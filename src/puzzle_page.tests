@@ -1,12 +1,14 @@
 import random
-import ./figure { Point }
+import ./figure { Bounds, Point }
 import ./incident { Incident }
 import ./map_reading { areas, arrowheads, bounds_of, distance, lettering, maps_on, sightings }
-import ./press { Mark }
+import ./overprinting { buried_arrowheads, buried_things, buried_wrecks, illegible }
+import ./press { Ink, Mark }
 import ./proofreading { overflowing, wording }
 
-fn sheet_for(incident: Incident) -> Page {
-  puzzle_page(incident.grade, incident.number, incident.puzzle.scene, incident.exhibits)
+fn sheet_for(incident: Incident, swings_drawn: Int = 0) -> Page {
+  opening = incident.puzzle.answer[..swings_drawn]
+  puzzle_page(incident.grade, incident.number, incident.puzzle.scene, incident.exhibits, opening)
 }
 
 test "the sheet gives its grade's look-ahead and who swung last, and fits the paper" {
@@ -105,16 +107,100 @@ fn background(page: Page, incidents: [Incident]) -> List<Mark> {
   })
 
   page.marks.filter(mark => {
-    points: List<Point> = match mark.shape {
-      :words(text, _, _) if text.starts_with("Case ") or text.ends_with("swung last.") =>
-        return false
-      :words(_, baseline, _) => [baseline]
-      :fill(figure) | :line(figure, _) | :dashes(figure, _) => figure.points()
+    if mark.shape is :words(text, _, _)
+        and (text.starts_with("Case ") or text.ends_with("swung last.")) {
+      return false
     }
 
-    not points.all(p => {
+    not points_of(mark).all(p => {
       (column, row) = map.cell_at(p)
       map.holds(p) and is_occupied[row * map.size + column]
     })
   })
+}
+
+test "a sheet says how many swings are drawn, and a plain one says nothing of it" {
+  incident = Incident(:easy, 16)
+  (count, sentence) = each(
+    (1, "The first swing is drawn for you."),
+    (2, "The first 2 swings are drawn for you."),
+    (6, "The first 6 swings are drawn for you."),
+  )
+
+  page = sheet_for(incident, count)
+  expect lettering(page).count(line => line.text == sentence) == 1 and overflowing(page) == []
+  expect not wording(sheet_for(incident)).contains("drawn for you")
+}
+
+test "a head start has each of its swings in its rider's ink, with its number and its arrow" {
+  incident = Incident(each(Grade.all), 1)
+  count = each(1..=6)
+
+  // Some things have triangles in them, so leave them out.
+  page = sheet_for(Incident { ..incident, exhibits: [] }, count)
+  map = maps_on(page)[0]
+  numbers = lettering(page).filter(word => map.holds(word.at) and word.text.to_int() is not none)
+  expect numbers.size == count and Ink.all.sum(ink => map.tracks(page, ink).size) == count
+  expect Ink.all.sum(ink => arrowheads(page, ink).count(arrow => map.holds(arrow.tip))) == count
+
+  for i, swing in incident.puzzle.answer[..count] {
+    ink: Ink = if i % 2 == 0 { :pink } else { :blue }
+    track = map.tracks(page, ink)[i / 2]
+    expect map.name_at(track.from) == swing.from.name() and map.name_at(track.to) == swing.to.name()
+    anchor = map.find(swing.anchor.name())
+    expect arrowheads(page, ink).count(arrowhead => arrowhead.follows(track, anchor)) == 1
+    expect numbers[i].text == "{i + 1}" and numbers[i].ink == ink and numbers[i].is_white
+    expect distance(numbers[i].at, track.middle) < 1.0
+  }
+}
+
+test "a head start adds one sentence to the plain sheet, and marks only where its swings went" {
+  incident = Incident(each(Grade.all), each(1, 2))
+  count = each(1, 3, 6)
+  (plain, page) = (sheet_for(incident), sheet_for(incident, count))
+  map = maps_on(plain)[0]
+  swept = incident.puzzle.answer[..count].map(swing => {
+    Bounds.around([swing.from, swing.to].map(square => point(F64(square.x), F64(square.y))))
+  })
+
+  var kept = 0, sentences = 0
+  for mark in page.marks {
+    if plain.marks.get(kept) == mark {
+      kept += 1
+    } else if mark.shape is :words(text, _, _) and text.ends_with(" drawn for you.") {
+      sentences += 1
+    } else {
+      expect swept.any(box => points_of(mark).all(p => {
+        (column, row) = map.cell_at(p)
+        box.low.x <= F64(column) <= box.high.x and box.low.y <= F64(row) <= box.high.y
+      }))
+    }
+  }
+
+  expect kept == plain.marks.size and sentences == 1
+}
+
+fn points_of(mark: Mark) -> List<Point> {
+  match mark.shape {
+    :words(_, baseline, _) => [baseline]
+    :fill(figure) | :line(figure, _) | :dashes(figure, _) => figure.points()
+  }
+}
+
+// In each of these, four of the first six tracks cross one fallen thing.
+test "a clue can be read where a head start's tracks are thickest" {
+  incident = each(Incident(:easy, 14), Incident(:hard, 59))
+  page = sheet_for(incident, 6)
+  expect buried_wrecks(page, sheet_for(incident)) == []
+  expect buried_things(page) == [] and illegible(page) == []
+}
+
+test "a head start leaves most of each fallen thing's drawing, and all of its arrows" (
+  grade: Grade,
+  number: u32,
+) {
+  set_time_limit(120s)
+  incident = Incident(grade, number)
+  expect buried_wrecks(sheet_for(incident, 6), sheet_for(incident)) == []
+  expect buried_arrowheads(sheet_for(Incident { ..incident, exhibits: [] }, 6)) == []
 }

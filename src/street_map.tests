@@ -45,11 +45,13 @@ test "each fallen thing has a burst in its own square, and nothing else has one"
   expect bursts.sorted() == incident.puzzle.scene.squares(:fallen).map(at => at.name()).sorted()
 }
 
-// The sheet and the answer page.
+// The sheet, plain and with the longest head start, and the answer page.
 fn both_pages(incident: Incident) -> List<Page> {
   var rng = random.new(incident.number)
+  (scene, opening) = (incident.puzzle.scene, incident.puzzle.answer[..6])
   [
-    puzzle_page(incident.grade, incident.number, incident.puzzle.scene, incident.exhibits),
+    puzzle_page(incident.grade, incident.number, scene, incident.exhibits),
+    puzzle_page(incident.grade, incident.number, scene, incident.exhibits, opening),
     answer_page(incident, Report.on(incident, edit rng)),
   ]
 }

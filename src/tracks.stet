@@ -1,6 +1,9 @@
 // Draws swings on a map.
+import ./artwork { draw_wreck }
 import ./figure { Figure, Point, circle, point, polygon, quarter_circle, rectangle }
+import ./incident { Exhibit }
 import ./press { Font, Page }
+import ./scene { fate_of }
 import ./sofa { Sofa, Swing, all_squares }
 import ./street_map { Grid, Rider, rider_on }
 
@@ -14,12 +17,47 @@ pub fn draw_sweep(edit page: Page, grid: Grid, swing: Swing) {
 
 // Both riders' tracks, with the swings numbered from 1.
 pub fn draw_route(edit page: Page, grid: Grid, start: Sofa, route: [Swing]) {
-  // A bare margin keeps a track clear of whatever it runs over.
-  for swing in route { page.clear(:line(arc(grid, swing), 0.15 * grid.pitch())) }
+  clear_the_way(edit page, grid, route)
   for swing in route {
     draw_track(edit page, grid, swing, rider_on(swing.from, start))
   }
 
+  number_swings(edit page, grid, start, route)
+}
+
+// The same tracks for a sheet, where the clues still have to be read. Four tracks can cross one
+// square, so what they knocked over is drawn again in front of them, under the arrows and numbers.
+pub fn draw_opening(
+  edit page: Page,
+  grid: Grid,
+  start: Sofa,
+  opening: [Swing],
+  exhibits: [Exhibit],
+) {
+  clear_the_way(edit page, grid, opening)
+  for swing in opening {
+    draw_path(edit page, grid, swing, rider_on(swing.from, start))
+  }
+
+  for exhibit in exhibits {
+    if fate_of(exhibit.square, opening) == :standing { continue }
+    draw_wreck(edit page, exhibit.thing.drawing(), exhibit.lean, grid.cell(exhibit.square))
+  }
+
+  for swing in opening {
+    draw_arrowhead(edit page, grid, swing, rider_on(swing.from, start))
+  }
+
+  number_swings(edit page, grid, start, opening)
+}
+
+// A bare margin keeps a track clear of whatever it runs over.
+fn clear_the_way(edit page: Page, grid: Grid, route: [Swing]) {
+  for swing in route { page.clear(:line(arc(grid, swing), 0.15 * grid.pitch())) }
+}
+
+// Each swing gets a dot where it lands, and its number halfway along.
+fn number_swings(edit page: Page, grid: Grid, start: Sofa, route: [Swing]) {
   for i, swing in route {
     ink = rider_on(swing.from, start).ink
     page.cover(ink, :fill(circle(grid.center(swing.to), 0.1 * grid.pitch())))
@@ -31,10 +69,19 @@ pub fn draw_route(edit page: Page, grid: Grid, start: Sofa, route: [Swing]) {
   }
 }
 
-// The wheel's path, with an arrowhead, in the rider's own ink. The arrowhead comes just after the
-// swing's number, since further on it would be in the middle of the street, where a label may be.
+// The wheel's path, with an arrowhead, in the rider's own ink.
 pub fn draw_track(edit page: Page, grid: Grid, swing: Swing, rider: Rider) {
+  draw_path(edit page, grid, swing, rider)
+  draw_arrowhead(edit page, grid, swing, rider)
+}
+
+fn draw_path(edit page: Page, grid: Grid, swing: Swing, rider: Rider) {
   page.cover(rider.ink, :line(arc(grid, swing), 0.085 * grid.pitch()))
+}
+
+// The arrowhead comes just after the swing's number, since further on it would be in the middle of
+// the street, where a label may be.
+fn draw_arrowhead(edit page: Page, grid: Grid, swing: Swing, rider: Rider) {
   arrowhead = polygon([
     on_arc(grid, swing, 64.0),
     on_arc(grid, swing, 54.0, reach: 1.075),
