@@ -4,6 +4,7 @@ import random
 import system
 import ./answer_page { answer_page }
 import ./generator { Grade }
+import ./head_start { SwingCount, head_start }
 import ./hint_page { hint_page }
 import ./hint_words { help_lines }
 import ./hints { Amount, help, paper_nudges }
@@ -17,15 +18,17 @@ type CaseNumber = Int where 0 <= it <= 999_999_999_999
 
 // Writes a printable puzzle about two unicyclists and a sofa, and its answer page.
 data Options {
-  grade: Grade = :medium,  // how far ahead the solver has to look
-  case: CaseNumber?,       // which puzzle to make, instead of a random one
-  out: cli.File?,          // the folder to write to, instead of this one
-  hint_page: Bool,         // also write a page of hints
-  hint: Amount?,           // print help with a case, and save nothing
-  start: Text?,            // the crossings that your swings from START land on, such as C9,C7
-  end: Text?,              // the crossings that the riders came from, last swing first
+  grade: Grade = :medium,   // how far ahead the solver has to look
+  case: CaseNumber?,        // which puzzle to make, instead of a random one
+  out: cli.File?,           // the folder to write to, instead of this one
+  head_start: SwingCount?,  // draw up to N of the opening swings on the sheet
+  hint_page: Bool,          // also write a page of hints
+  hint: Amount?,            // print help with a case, and save nothing
+  start: Text?,             // the crossings that your swings from START land on, such as C9,C7
+  end: Text?,               // the crossings that the riders came from, last swing first
 }
-  where hint is none or case is not none, "--hint needs --case",
+  where hint is none or head_start is none, "--hint saves nothing, so it can't take --head-start",
+    hint is none or case is not none, "--hint needs --case",
     hint is none or out is none, "--hint saves nothing, so it can't take --out",
     hint is none or not hint_page, "--hint saves nothing, so it can't take --hint-page",
     hint is not none or (start is none and end is none), "--start and --end need --hint"
@@ -34,6 +37,7 @@ Options is cli.Cli {
   grade as "-g --grade",
   case as "-c --case N",
   out as "-o --out FOLDER",
+  head_start as "--head-start N",
   hint as "--hint",
   start as "--start CROSSINGS",
   end as "--end CROSSINGS"
@@ -51,7 +55,10 @@ fn main() -> u8 {
   }
 
   folder: Path = options.out?.path() else "."
-  write_case(folder, incident, options.hint_page) catch e { return io.report(1, "sofa: {e}") }
+  write_case(folder, incident, options.head_start, options.hint_page) catch e {
+    return io.report(1, "sofa: {e}")
+  }
+
   0
 }
 
@@ -70,14 +77,21 @@ fn refuse(e: NotASwing) -> u8 {
   )
 }
 
-fn write_case(folder: Path, incident: Incident, wants_hints: Bool) {
+fn write_case(folder: Path, incident: Incident, most_swings: SwingCount?, wants_hints: Bool) {
   var rng = random.new(incident.number)
   report = Report.on(incident, edit rng)
-  sheet = puzzle_page(incident.grade, incident.number, incident.puzzle.scene, incident.exhibits)
-    .svg(edit rng)
+  opening = most_swings.map(most => head_start(incident, most)) else []
+  sheet = puzzle_page(
+    incident.grade, incident.number, incident.puzzle.scene, incident.exhibits, opening,
+  ).svg(edit rng)
   answer = answer_page(incident, report).svg(edit rng)
   name = "sofa-{incident.grade.name}-{incident.number}"
-  sheet_path: Path = "{folder}/{name}.svg"
+  sheet_path: Path = if most_swings is none {
+    "{folder}/{name}.svg"
+  } else {
+    "{folder}/{name}-head-start.svg"
+  }
+
   answer_path: Path = "{folder}/{name}-answer.svg"
   hints_path: Path = "{folder}/{name}-hints.svg"
 

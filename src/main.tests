@@ -1,5 +1,5 @@
 // These tests run the real main on a simulated machine.
-import server/scenarios { CommandResult, read_file, run_command, start_command }
+import server/scenarios { CommandResult, read_file, run_command, start_command, write_file }
 
 fn with_tool(scene: fn()) {
   scenarios.run(main, autostart: false, files: [("taken", "")], scene)
@@ -107,6 +107,91 @@ test "whatever stops a run, a sheet has the hint page that was asked for too" wi
   })
 }
 
+test "--head-start saves its own sheet in place of the plain one, and names it first"
+    with scenarios {
+  (options, name, endings, count) = each(
+    (
+      "--grade easy --case 16 --head-start 3",
+      "./sofa-easy-16",
+      "head-start answer",
+      "3 swings are",
+    ),
+    (
+      "--case 7 --head-start 6 --out sheets",
+      "sheets/sofa-medium-7",
+      "head-start answer",
+      "6 swings are",
+    ),
+    (
+      "--grade hard --case 5 --head-start 1 --hint-page --out club",
+      "club/sofa-hard-5",
+      "head-start answer hints",
+      "swing is",
+    ),
+    ("--case 2 --head-start 6", "./sofa-medium-2", "head-start answer", "3 swings are"),
+    ("--case 9 --head-start 6", "./sofa-medium-9", "head-start answer", "swing is"),
+  )
+
+  with_tool(() => {
+    names = endings.words().map(ending => "{name}-{ending}.svg\n")
+    expect run_command(options) == CommandResult { stdout: names.join("") }
+    sheet = read_file("{name}-head-start.svg") else panic("it was written")
+    expect sheet.contains(">The first {count} drawn for you.<")
+    expect read_file("{name}.svg") is none
+  })
+}
+
+test "--head-start leaves a plain sheet alone, and changes neither of the other pages"
+    with scenarios {
+  with_tool(() => {
+    expect run_command("--grade easy --case 16 --hint-page --out plain").exit_code == 0
+    write_file("sofa-easy-16.svg", "mine")
+    expect run_command("--grade easy --case 16 --hint-page --head-start 6").exit_code == 0
+    expect read_file("sofa-easy-16.svg") == "mine"
+    for name in ["sofa-easy-16-answer.svg", "sofa-easy-16-hints.svg"] {
+      expect read_file(name) is not none and read_file(name) == read_file("plain/{name}")
+    }
+  })
+}
+
+test "a head start that's out of range, or with --hint, is refused by name" with scenarios {
+  options = each(
+    "--grade easy --case 16 --head-start 0",
+    "--grade easy --case 16 --head-start 7",
+    "--grade easy --case 16 --head-start -1",
+    "--grade easy --case 16 --head-start 2.5",
+    "--grade easy --case 16 --head-start",
+    "--grade easy --case 16 --head-start 3 --hint nudge",
+    "--grade easy --case 16 --head-start 3 --hint nudge --hint-page --out .",
+    "--head-start 3 --hint nudge",
+  )
+
+  with_tool(() => {
+    result = run_command(options)
+    expect result.exit_code == 2 and result.stdout == "" and result.stderr.contains("--head-start")
+    for ending in ["", "-head-start", "-answer"] {
+      expect read_file("sofa-easy-16{ending}.svg") is none
+    }
+  })
+}
+
+test "whatever stops a run, a sheet with a head start has its other pages" with scenarios {
+  set_time_limit(120s)
+  with_tool(() => {
+    options = "--grade easy --case 7 --head-start 3 --hint-page"
+    _ = run_command("{options} --out whole")
+    result = simulate(() => run_command(options))
+    [sheet, answer, hints] = ["head-start", "answer", "hints"].map(ending => {
+      saved = read_file("sofa-easy-7-{ending}.svg")
+      expect saved is none or saved == read_file("whole/sofa-easy-7-{ending}.svg")
+      saved is not none
+    }) else panic("there are three pages")
+
+    if sheet { expect answer and hints }
+    if result.exit_code == 0 or result.stdout != "" { expect sheet and answer and hints }
+  })
+}
+
 // Expects a run to print just these lines, and to succeed.
 fn expect_help(options: Str, lines: Str) {
   with_tool(() => {
@@ -199,6 +284,16 @@ test "a nudge starts from my swings" with scenarios {
     Easy case 16
     From START, swing 5 (Pinkerton): look 2 ahead. Watch A1, G3.
     """)
+}
+
+test "a head start's swings are listed like my own" with scenarios {
+  expect_help(
+    "--grade easy --case 16 --hint nudge --start C9,C7,E7",
+    """
+      Easy case 16
+      From START, swing 4 (Bluett): look 1 ahead. Watch E9.
+      """,
+  )
 }
 
 test "a swing's reasons follow each line, and my crossings may be in lowercase" with scenarios {
