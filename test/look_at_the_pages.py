@@ -57,10 +57,12 @@ if not CHROMIUM:
 CASES = [("easy", 16), ("medium", 7), ("hard", 116), ("fiendish", 372), ("fiendish", 999_999_999_999)]
 # Hint pages differ only in their lists, and this is the longest of the first 4,000 fiendish ones.
 hint_page = pages("fiendish", 2926, "--hint-page")[2]
-to_look_at = [page for case in CASES for page in pages(*case)] + [hint_page]
+# In each of these, four of the drawn tracks cross one fallen thing.
+head_starts = [pages(*case, "--head-start", "6")[0] for case in [("easy", 14), ("hard", 59)]]
+to_look_at = [page for case in CASES for page in pages(*case)] + [hint_page, *head_starts]
 faults = [f"{page}: {fault}" for page in to_look_at for fault in faults_of(page)]
 assert not faults, "\n" + "\n".join(faults)
 
-for page in *pages("medium", 7), hint_page:
+for page in *pages("medium", 7), hint_page, head_starts[0]:
     for paper in "A4", "letter":
         check_printing(page, paper)

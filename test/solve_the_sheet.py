@@ -132,6 +132,20 @@ def read_answer(path):
     return landings, re.findall(r"(\d+) (Pinkerton|Bluett) ([A-M]\d+) ", report), report
 
 
+def read_tracks(path, names):
+    """The ink and the two ends of each track on a sheet's map, in the order that they're drawn."""
+    left, top, width = SHEET_MAP
+    pitch = width / math.isqrt(len(names))
+    for group in ElementTree.parse(path).getroot().findall(SVG + "g"):
+        for shape in group.iter(SVG + "path"):
+            if re.sub(r"[^A-Z]", "", shape.get("d")) != "MC" or shape.get("stroke") == "#ffffff":
+                continue
+            values = numbers(shape.get("d"))
+            ends = [((x - left) // pitch, (y - top) // pitch) for x, y in (values[:2], values[-2:])]
+            if ends[0] in names and ends[0] != ends[1]:
+                yield group.get("class"), names[ends[0]], names[ends[1]]
+
+
 def midway(pair):
     return tuple((a + b) // 2 for a, b in zip(*pair))
 
@@ -200,6 +214,24 @@ for grade, look in ("easy", 2), ("medium", 4), ("hard", 6), ("fiendish", 8):
         assert lines[-len(nudges) :] == nudges, hint_page
         assert not re.search(r"\b[A-M]\d", " ".join(lines[: -len(nudges)])), hint_page
 
+        # A head start is on the same map, and has the route's first swings and says how many.
+        started, *others = run(
+            "--grade", grade, "--case", str(case), "--hint-page", "--head-start", "6", "--out", "club"
+        )
+        assert read_map(started, *SHEET_MAP) == shown, started
+        for path, again in zip([answer, hint_page], others, strict=True):
+            assert open(path, "rb").read() == open(again, "rb").read(), again
+        said = re.search(r"The first (?:swing is|([2-6]) swings are) drawn for you\.", open(started).read())
+        count = int(said[1] or 1)
+        opening = [(["pink", "blue"][i % 2], stops[i], stops[i + 2]) for i in range(count)]
+        assert list(read_tracks(started, names)) == opening, started
+        assert not list(read_tracks(sheet, names)), sheet
+
+        # What's left still takes the grade's look.
+        drawn = ",".join(stops[2 : 2 + count])
+        rest = run("--grade", grade, "--case", str(case), "--hint", "all", "--start", drawn)
+        assert any(f"look {look} ahead" in line for line in rest), started
+
 # These lists circle a block for about as long as an argument can be.
 circling = "--start", "C9,C7" + ",A7,A9,C9,C7" * 10_000, "--end", "G7" + ",G9,I9,I7,G7" * 10_000
 assert run("--grade", "easy", "--case", "16", "--hint", "all", *circling) == [
@@ -212,6 +244,12 @@ assert run("--grade", "easy", "--case", "16", "--hint", "all", *circling) == [
 first = run()
 number = re.fullmatch(r"\./sofa-medium-(\d+)\.svg", first[0])[1]
 for path, again in zip(first, run("--case", number, "--out", "again"), strict=True):
+    assert open(path, "rb").read() == open(again, "rb").read(), path
+
+# So can one with a head start.
+first = run("--head-start", "4")
+number = re.fullmatch(r"\./sofa-medium-(\d+)-head-start\.svg", first[0])[1]
+for path, again in zip(first, run("--case", number, "--head-start", "4", "--out", "again"), strict=True):
     assert open(path, "rb").read() == open(again, "rb").read(), path
 
 # The names that it prints are the files' own, even in a folder whose name isn't UTF-8.
