@@ -11,7 +11,7 @@ import ./hints { Amount, help, paper_nudges }
 import ./incident { Incident }
 import ./puzzle_page { puzzle_page }
 import ./report { Report }
-import ./workings { NotASwing, Workings }
+import ./workings { NotASwing, Workings, has_ends }
 
 // This is as many digits as the masthead has room for.
 type CaseNumber = Int where 0 <= it <= 999_999_999_999
@@ -78,6 +78,11 @@ fn refuse(e: NotASwing) -> u8 {
 }
 
 fn write_case(folder: Path, incident: Incident, most_swings: SwingCount?, wants_hints: Bool) {
+  // The sheet is given no swings but the answer's first, and no more than were asked for.
+  claim before puzzle_page(_, _, _, _, drawn) {
+    has_ends(incident.puzzle.answer, drawn, []) and drawn.size <= (most_swings else 0)
+  }
+
   var rng = random.new(incident.number)
   report = Report.on(incident, edit rng)
   opening = most_swings.map(most => head_start(incident, most)) else []

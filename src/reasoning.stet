@@ -45,11 +45,13 @@ pub fn deduce(
   streets = Streets.of(scene, victims_in(scene, near_miss))
   var pencil = Pencil.of(scene, streets, opening, [])
   var outward = copy opening, homeward = List<Swing>(), look_ahead = 0
-  spec blank = pencil
+  spec given = pencil
   while not pencil.is_joined() {
     // What's been penciled in so far is part of every way to solve the scene.
     invariant every way: List<Size> {
-      if blank.is_finished_by(streets, way) { pencil.agrees_with(streets, outward, homeward, way) }
+      if given.agrees_with(streets, opening, [], way) {
+        pencil.agrees_with(streets, outward, homeward, way)
+      }
     }
 
     step = try pencil.easiest_step(streets, max_look_ahead)
@@ -65,7 +67,7 @@ pub fn deduce(
   }
 
   if not pencil.explains_everything() { return none }
-  proof only_route(scene, streets, blank, pencil, outward, homeward)
+  proof only_route(scene, streets, opening, given, pencil, outward, homeward)
   Deduction { route: outward + homeward.reversed(), look_ahead }
 }
 

@@ -277,50 +277,21 @@ proof fn joined_pencil_is_the_way(
   }
 }
 
-// Once the ends have met there's no gap left, so a route can only be what's drawn.
-proof fn only_route(
-  scene: Scene,
-  streets: Streets,
-  blank: Pencil,
-  pencil: Pencil,
-  outward: [Swing],
-  homeward: [Swing],
-) {
-  require scene.start.is_on_a_street(scene.size) and streets.has_every_move(scene)
-  require blank.is_blank(scene, streets) and pencil.is_joined()
-  require every way: List<Size> {
-    if blank.is_finished_by(streets, way) { pencil.agrees_with(streets, outward, homeward, way) }
-  }
-
-  claim every route: List<Swing> {
-    if obeys_the_rules(scene, route) and explains_all(route, streets.victims) {
-      route == outward + homeward.reversed()
-    }
-  } by {
-    way = streets.way_of(scene, route)
-    prove every swing in route { streets.has_move_for(swing, scene) }
-    route_is_a_way(scene, streets, blank, route, way)
-    prove every victim in 0..blank.hit_counts.size { streets.hits(way, victim) } by {
-      route_hits_everything(scene, streets, route, way, victim)
-    }
-
-    joined_pencil_is_the_way(streets, pencil, outward, homeward, way)
-  }
-}
-
-// The rest is for `infer`, which starts from someone's own swings.
+// The rest is for starting from swings that are drawn already.
 
 spec fn Streets.is_map_of(self, scene: Scene) -> Bool {
   scene.start.is_on_a_street(scene.size)
     and @has_every_move(scene)
     and @hitting.size == @victims.size
-    and (every move in @moves { move.stands_for(move.swing, scene, @victims) })
-    and every route: List<Swing> {
-      if obeys_the_rules(scene, route) { explains_all(route, @victims) }
-    }
+    and every move in @moves { move.stands_for(move.swing, scene, @victims) }
 }
 
-// Whether the pencil can be finished as each route that obeys the rules and has these ends.
+// Whether the route obeys the rules, and bears out any near miss that the solver knows of.
+spec fn Streets.allows(self, scene: Scene, route: [Swing]) -> Bool {
+  obeys_the_rules(scene, route) and explains_all(route, @victims)
+}
+
+// Whether the pencil can be finished as each route that's allowed and has these ends.
 spec fn Pencil.follows(
   self,
   scene: Scene,
@@ -330,7 +301,7 @@ spec fn Pencil.follows(
 ) -> Bool {
   opaque
   every route: List<Swing> {
-    if obeys_the_rules(scene, route) and has_ends(route, outward, homeward) {
+    if streets.allows(scene, route) and has_ends(route, outward, homeward) {
       @agrees_with(streets, outward, homeward, streets.way_of(scene, route))
     }
   }
@@ -351,7 +322,7 @@ proof fn blank_follows(scene: Scene, streets: Streets, blank: Pencil) {
   claim blank.follows(scene, streets, [], [])
 
   prove every route: List<Swing> {
-    if obeys_the_rules(scene, route) {
+    if streets.allows(scene, route) {
       blank.agrees_with(streets, [], [], streets.way_of(scene, route))
     }
   } by {
@@ -404,7 +375,7 @@ proof fn drawing_follows(
   claim drawn.follows(scene, streets, more_outward, more_homeward)
 
   prove every route: List<Swing> {
-    if obeys_the_rules(scene, route) and has_ends(route, more_outward, more_homeward) {
+    if streets.allows(scene, route) and has_ends(route, more_outward, more_homeward) {
       drawn.agrees_with(streets, more_outward, more_homeward, streets.way_of(scene, route))
     }
   } by {
@@ -435,7 +406,7 @@ proof fn forced_move_is_next(
   require streets.is_map_of(scene) and pencil.follows(scene, streets, outward, homeward)
   require pencil.is_forced(streets, index, direction)
   claim every route: List<Swing> {
-    if obeys_the_rules(scene, route) and has_ends(route, outward, homeward) {
+    if streets.allows(scene, route) and has_ends(route, outward, homeward) {
       number = 1 + if direction == :forward { outward.size } else { homeward.size }
       index < streets.moves.size
         and is_swing_number(route, direction, number, streets.moves[index].swing)
@@ -444,5 +415,33 @@ proof fn forced_move_is_next(
     way = streets.way_of(scene, route)
     way_spells_route(scene, streets, route)
     prove goes_by(way[outward.size..way.size - homeward.size], index, direction)
+  }
+}
+
+// Once the ends have met there's no gap left, so a route can only be what's drawn.
+proof fn only_route(
+  scene: Scene,
+  streets: Streets,
+  opening: [Swing],
+  given: Pencil,
+  pencil: Pencil,
+  outward: [Swing],
+  homeward: [Swing],
+) {
+  require streets.is_map_of(scene) and given.follows(scene, streets, opening, [])
+  require pencil.is_joined()
+  require every way: List<Size> {
+    if given.agrees_with(streets, opening, [], way) {
+      pencil.agrees_with(streets, outward, homeward, way)
+    }
+  }
+
+  claim every route: List<Swing> {
+    if streets.allows(scene, route) and has_ends(route, opening, []) {
+      route == outward + homeward.reversed()
+    }
+  } by {
+    way_spells_route(scene, streets, route)
+    joined_pencil_is_the_way(streets, pencil, outward, homeward, streets.way_of(scene, route))
   }
 }
