@@ -51,7 +51,8 @@ None.
 - In a browser the pages are grainy, overprinted and slightly misaligned. Their lines and words print
   sharp.
 - The things are written into the sheet's SVG in reading order.
-- The standing things alone never settle the route. Some clues may be redundant.
+- The standing things alone never settle the route, though they may once a head start is drawn. Some
+  clues may be redundant.
 - A map has at most 24 things, of which at most 14 have fallen.
 - A casualty is reported at the first swing that hits it, against the rider who was swinging. Within
   a swing, casualties are in the order that the sofa comes round to the middles of their squares.
