@@ -23,8 +23,9 @@ NOTES.md allows each of these, so they aren't counted as bugs.
   doesn't mention it, and only the sheet does. It happened in 31 of 450 cases above easy, and in none
   of 150 easy ones. Does the exact grade matter more than the help?
 - **After a head start, the hint page and `--hint` can name different things to watch.** In easy case
-  38, the page says I9 for swing 3 from END. With the six drawn swings, and `--end G5,G7`, `--hint`
-  says F6. They differed somewhere in 14 of 400 cases. The page's look was always enough.
+  7, the page says D9 for swing 1 from END. With the drawn swings and the four that follow them,
+  `--hint nudge --start C5,C3,A3,A1,C1,C3,E3,E5,C5,C7` says F5. They differed about the same swing in
+  7 of 400 cases. The page's look was always enough.
 
 ### Tried, with nothing else found
 - 1,000 cases, 250 of each grade, some with 12-digit numbers, were solved from their saved sheets. Each
