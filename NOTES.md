@@ -1,7 +1,10 @@
 # Notes
 
 ## Open questions about the spec
-None.
+- Should `--out` follow a link that leads to a folder above the link itself, such as `ln -s .. up`? Stet
+  won't trust a link inside a folder that the program may edit, so that would take leave to edit
+  anything, which the program mustn't have. It's refused, with Stet's advice, and `--out ..` works. So
+  is a link that leads out of the working folder and is named like a page, `sofa-*.svg`.
 
 ## Rules that must always hold
 1. The answer is a trip that the riders could make: they take turns, swing quarter circles, stay on
@@ -27,6 +30,8 @@ None.
     I asked for.
 12. Every swing of a head start is the answer's, and the sheet shows no more of the route than it says.
 13. With a head start drawn, I can still read every clue, both riders and every word.
+14. The pages are saved in the folder that I named, even through a link, and each printed name opens
+    its page. The program may touch nothing but that folder, and its pages in the working one.
 
 ## Other rules
 - The riders stop on street crossings, two squares apart. A swing flattens the eight squares that
@@ -58,6 +63,9 @@ None.
   a swing, casualties are in the order that the sofa comes round to the middles of their squares.
 - A run that's cut short may leave the answer page or the hint page without the sheet. It prints no
   name until all are saved.
+- A page isn't saved through a link that has the page's own name.
+- If `--out` has `NAME/..`, then a link, and then a new folder, Stet may print a line about its limits
+  on standard error. The pages are still saved.
 - A case number is from 0 to 999,999,999,999, and a random one is below a million.
 - Every entry of `--start` and `--end` has to be a quarter circle on from the entry before, even after
   a wrong one. If one isn't, the run is refused, and no swing is called wrong. The refusal names the

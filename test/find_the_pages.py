@@ -16,6 +16,16 @@ LINKS = {
     "shelf/back": "../home/club",
 }
 
+# Before it makes a folder below a link, Stet tries to sync the folder that the link is in. After
+# NAME/.. its limits don't know that for a parent of --out, so it says so, and goes on.
+WARNED = [
+    "{home}/../shelf/back/june/2027",
+    "{home}/./../shelf/back/june/2027",
+    "club/./../club/away/june/2027",
+    "club/./../../shelf/back/june/2027",
+]
+WARNING = 'Limits: denied a read of "{}", which package.stet doesn\'t list\n'
+
 
 def new_disk():
     """Returns the top of a new tree of folders and links. The program runs in its home."""
@@ -43,7 +53,8 @@ def fault_of(spelling, options, endings):
     top = new_disk()
     folder = spelling.format(home=top / "home")
     result = run(top, "--out", folder, *options)
-    if (result.returncode, result.stderr) != (0, ""):
+    warning = WARNING.format(folder.rsplit("/", 3)[0].replace("/./", "/")) if spelling in WARNED else ""
+    if (result.returncode, result.stderr) != (0, warning):
         return result.stderr.strip().rpartition("\n")[2] or f"exit code {result.returncode}"
     pages = [(top / "home" / folder).resolve() / f"sofa-easy-16{ending}.svg" for ending in endings]
     if sorted(files_under(top)) != sorted(pages):
