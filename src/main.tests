@@ -44,6 +44,26 @@ test "a folder that can't be made exits with 1" with scenarios {
   })
 }
 
+test "a folder that ends in slashes is printed with one" with scenarios {
+  (options, name) = each(
+    ("--grade easy --case 16 --out sheets/", "sheets/sofa-easy-16"),
+    ("--grade easy --case 16 --out ./", "./sofa-easy-16"),
+    ("--grade fiendish --case 64 --out club/june//", "club/june/sofa-fiendish-64"),
+  )
+
+  with_tool(() => {
+    expect run_command(options) == CommandResult { stdout: "{name}.svg\n{name}-answer.svg\n" }
+  })
+}
+
+test "a file isn't taken for a folder because of a slash" with scenarios {
+  with_tool(() => {
+    result = run_command("--grade easy --case 16 --out taken/")
+    expect result.exit_code == 1 and result.stdout == "" and result.stderr.contains("taken")
+    expect read_file("taken") == ""
+  })
+}
+
 test "both pages are saved even if nobody reads their names" with scenarios {
   with_tool(() => {
     tool = start_command("--grade easy --case 7")
