@@ -56,6 +56,22 @@ test "a folder that ends in slashes is printed with one" with scenarios {
   })
 }
 
+test "each name is the folder as I typed it, one slash and the page, and opens that page"
+    with scenarios {
+  set_time_limit(120s)
+  folder =
+    each("", ".", "club", "/club", "//club", "././club", "club/.", "club/./june", "club//june")
+  slashes = each("", "/", "///")
+  if folder == "" and slashes == "" { return }
+  with_tool(() => {
+    result =
+      run_command("--grade easy --case 16 --head-start 3 --hint-page --out {folder}{slashes}")
+    names = ["head-start", "answer", "hints"].map(ending => "{folder}/sofa-easy-16-{ending}.svg")
+    expect result == CommandResult { stdout: "{names.join("\n")}\n" }
+    for name in names { expect read_file(name) is not none }
+  })
+}
+
 test "a file isn't taken for a folder because of a slash" with scenarios {
   with_tool(() => {
     result = run_command("--grade easy --case 16 --out taken/")
