@@ -54,7 +54,7 @@ fn main() -> u8 {
     return 0
   }
 
-  folder: Path = options.out?.path() else "."
+  folder = Folder { path: options.out?.path() else ".", typed: options.out?.text() else "." }
   write_case(folder, incident, options.head_start, options.hint_page) catch e {
     return io.report(1, "sofa: {e}")
   }
@@ -77,7 +77,7 @@ fn refuse(e: NotASwing) -> u8 {
   )
 }
 
-fn write_case(folder: Path, incident: Incident, most_swings: SwingCount?, wants_hints: Bool) {
+fn write_case(folder: Folder, incident: Incident, most_swings: SwingCount?, wants_hints: Bool) {
   // The sheet is given no swings but the answer's first, and no more than were asked for.
   claim before puzzle_page(_, _, _, _, drawn) {
     has_ends(incident.puzzle.answer, drawn, []) and drawn.size <= (most_swings else 0)
@@ -91,30 +91,36 @@ fn write_case(folder: Path, incident: Incident, most_swings: SwingCount?, wants_
   ).svg(edit rng)
   answer = answer_page(incident, report).svg(edit rng)
   name = "sofa-{incident.grade.name}-{incident.number}"
-  sheet_path: Path = if most_swings is none {
-    "{folder}/{name}.svg"
-  } else {
-    "{folder}/{name}-head-start.svg"
-  }
-
-  answer_path: Path = "{folder}/{name}-answer.svg"
-  hints_path: Path = "{folder}/{name}-hints.svg"
+  sheet_name = if most_swings is none { "{name}.svg" } else { "{name}-head-start.svg" }
+  (answer_name, hints_name) = ("{name}-answer.svg", "{name}-hints.svg")
 
   // The sheet goes last, so that a run that's cut short never leaves it without the other pages.
   // The names come after that, since printing to a closed pipe ends the program.
-  io.make_folders(folder)
-  io.save(answer_path, answer)
+  io.make_folders(folder.path)
+  folder.save(answer_name, answer)
   if wants_hints {
     hints = hint_page(incident.grade, incident.number, paper_nudges(incident)).svg(edit rng)
-    io.save(hints_path, hints)
+    folder.save(hints_name, hints)
   }
 
-  io.save(sheet_path, sheet)
-  for path in [sheet_path, answer_path] { print_name(path) }
-  if wants_hints { print_name(hints_path) }
+  folder.save(sheet_name, sheet)
+  for page in [sheet_name, answer_name] { folder.print_name(page) }
+  if wants_hints { folder.print_name(hints_name) }
+}
+
+// Where the pages go. A Path's own text drops any /./, so names are made from what was typed.
+type Folder { path: Path, typed: Text }
+
+fn Folder.name_of(self, page: Str) -> Text { "{@typed.trim_end_chars("/")}/{page}" }
+
+fn Folder.save(self, page: Str, svg: Str) {
+  path: Path = "{@path}/{page}"
+  io.save(path, svg) catch e {
+    fail io.Error { ..e, path: e.path.replace(path.display(), @name_of(page)) }
+  }
 }
 
 // A name that isn't UTF-8 has escapes in its text, so this prints the system's own bytes.
-fn print_name(path: Path) {
-  Stdout.write(concat([system.raw_path(path.display()).bytes(), "\n"]))
+fn Folder.print_name(self, page: Str) {
+  Stdout.write(concat([system.raw_path(@name_of(page)).bytes(), "\n"]))
 }

@@ -72,6 +72,14 @@ test "each name is the folder as I typed it, one slash and the page, and opens t
   })
 }
 
+test "a page that can't be saved is named with one slash too" with scenarios {
+  with_tool(() => {
+    expect run_command("--grade easy --case 16 --out club/sofa-easy-16.svg").exit_code == 0
+    expect run_command("--grade easy --case 16 --out club//")
+      == CommandResult { exit_code: 1, stderr: "sofa: \"club/sofa-easy-16.svg\": it's a folder\n" }
+  })
+}
+
 test "a file isn't taken for a folder because of a slash" with scenarios {
   with_tool(() => {
     result = run_command("--grade easy --case 16 --out taken/")
