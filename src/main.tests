@@ -172,13 +172,43 @@ test "--head-start saves its own sheet in place of the plain one, and names it f
       "head-start answer hints",
       "swing is",
     ),
-    ("--case 2 --head-start 6", "./sofa-medium-2", "head-start answer", "3 swings are"),
-    ("--case 9 --head-start 6", "./sofa-medium-9", "head-start answer", "swing is"),
   )
 
   with_tool(() => {
     names = endings.words().map(ending => "{name}-{ending}.svg\n")
     expect run_command(options) == CommandResult { stdout: names.join("") }
+    sheet = read_file("{name}-head-start.svg") else panic("it was written")
+    expect sheet.contains(">The first {count} drawn for you.<")
+    expect read_file("{name}.svg") is none
+  })
+}
+
+fn short_by(drawn: Int, asked: Int) -> Text {
+  "sofa: drew {drawn} of {asked} swings, since more would make the puzzle easier than its grade\n"
+}
+
+test "a short head start is saved and named as usual, with a warning" with scenarios {
+  (options, name, endings, count, warning) = each(
+    (
+      "--case 2 --head-start 6",
+      "./sofa-medium-2",
+      "head-start answer",
+      "3 swings are",
+      short_by(3, 6),
+    ),
+    ("--case 9 --head-start 6", "./sofa-medium-9", "head-start answer", "swing is", short_by(1, 6)),
+    (
+      "--grade hard --case 2 --head-start 5 --hint-page --out club/",
+      "club/sofa-hard-2",
+      "head-start answer hints",
+      "3 swings are",
+      short_by(3, 5),
+    ),
+  )
+
+  with_tool(() => {
+    names = endings.words().map(ending => "{name}-{ending}.svg\n")
+    expect run_command(options) == CommandResult { stdout: names.join(""), stderr: warning }
     sheet = read_file("{name}-head-start.svg") else panic("it was written")
     expect sheet.contains(">The first {count} drawn for you.<")
     expect read_file("{name}.svg") is none
