@@ -215,6 +215,32 @@ test "a short head start is saved and named as usual, with a warning" with scena
   })
 }
 
+test "I'm warned just when the sheet has fewer swings than I asked for" with scenarios {
+  set_time_limit(120s)
+  (grade, number, asked) = (each("easy", "medium"), each(1, 2, 9), each(1..=6))
+  with_tool(() => {
+    result = run_command("--grade {grade} --case {number} --head-start {asked}")
+    sheet = read_file("sofa-{grade}-{number}-head-start.svg") else panic("it was written")
+    drawn =
+      [2, 3, 4, 5, 6].first_where(count => sheet.contains(">The first {count} swings are")) else 1
+    expect result.exit_code == 0 and result.stdout.lines().size == 2
+    expect result.stderr == if drawn < asked { short_by(drawn, asked) } else { "" }
+  })
+}
+
+test "whatever stops a run, a warning comes only once the pages are saved, and before their names"
+    with scenarios {
+  set_time_limit(120s)
+  with_tool(() => {
+    result = simulate(() => run_command("--case 9 --head-start 6"))
+    is_warned = result.stderr.contains(short_by(1, 6))
+    if result.exit_code == 0 or result.stdout != "" { expect is_warned }
+    for ending in ["head-start", "answer"] {
+      if is_warned { expect read_file("sofa-medium-9-{ending}.svg") is not none }
+    }
+  })
+}
+
 test "--head-start leaves a plain sheet alone, and changes neither of the other pages"
     with scenarios {
   with_tool(() => {
