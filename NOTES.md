@@ -77,7 +77,8 @@
   at the other end, the same look is enough, but the things to watch may differ from `--hint nudge`'s.
 - A run without `--hint-page` leaves an earlier hint page where it is.
 - `--head-start N` draws the most opening swings, up to N, that leave the rest of the puzzle at its
-  grade's look-ahead. So it draws fewer if N would do the last of the hardest steps for me, and only
-  the sheet says so. It always draws the first, which has no other way to go.
+  grade's look-ahead. So it draws fewer if N would do the last of the hardest steps for me. It always
+  draws the first, which has no other way to go. The warning about fewer comes once the pages are saved,
+  and before their names.
 - A head-start sheet is the plain sheet with the swings and one sentence added. It's saved in place of
   the plain one, which is left alone, and the other pages are the same with it and without.

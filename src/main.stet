@@ -104,6 +104,12 @@ fn write_case(folder: Folder, incident: Incident, most_swings: SwingCount?, want
   }
 
   folder.save(sheet_name, sheet)
+  if most_swings is some(most) and opening.size < most {
+    io.print_error(
+      "sofa: drew {opening.size} of {most} swings, since more would make the puzzle easier than its grade"
+    )
+  }
+
   for page in [sheet_name, answer_name] { folder.print_name(page) }
   if wants_hints { folder.print_name(hints_name) }
 }

@@ -228,16 +228,22 @@ test "I'm warned just when the sheet has fewer swings than I asked for" with sce
   })
 }
 
-test "whatever stops a run, a warning comes only once the pages are saved, and before their names"
-    with scenarios {
+test "whatever stops a run, a warning comes only once the pages are saved" with scenarios {
   set_time_limit(120s)
   with_tool(() => {
     result = simulate(() => run_command("--case 9 --head-start 6"))
     is_warned = result.stderr.contains(short_by(1, 6))
-    if result.exit_code == 0 or result.stdout != "" { expect is_warned }
     for ending in ["head-start", "answer"] {
       if is_warned { expect read_file("sofa-medium-9-{ending}.svg") is not none }
     }
+  })
+}
+
+test "I'm warned even if nobody reads the names" with scenarios {
+  with_tool(() => {
+    tool = start_command("--case 9 --head-start 6")
+    tool.close_output()
+    expect tool.wait_for_exit(10s) == 141 and tool.stderr() == short_by(1, 6)
   })
 }
 
