@@ -1,9 +1,9 @@
 // Finds what shows at a spot once every mark has been printed, for tests of whether one mark hides
-// another. It takes the inks to be in register, and ignores their grain.
+// another. It ignores the inks' grain, and but for buried_bursts it takes them to be in register.
 import ./artwork { Cell }
 import ./figure { Bounds, Figure, Point, point }
 import ./map_reading { bounds_of, distance, maps_on, outline, sightings }
-import ./press { Font, Ink, Mark, Page }
+import ./press { Font, Ink, Mark, Page, max_misalignment }
 
 // The words on a page's maps that something is printed over, or that have no plain background.
 pub fn illegible(page: Page) -> List<Text> {
@@ -81,10 +81,7 @@ fn Plates.has_to_itself(self, cell: Cell) -> Bool {
   spots = List.filled_by(81, i => point(F64(10 + i % 9 * 10), F64(10 + i / 9 * 10)))
   spots.all(spot => Ink.all.all(ink => {
     top = @top_at(cell.placement().apply(spot), ink) else return true
-    [top.bounds.low, top.bounds.high].all(corner => {
-      offset = corner.minus(cell.center)
-      max(offset.x.abs(), offset.y.abs()) < cell.width / 2.0
-    })
+    top.stays_near(cell.center, cell.width / 2.0)
   }))
 }
 
@@ -93,6 +90,51 @@ fn Plates.burst_points_in(self, cell: Cell) -> Int {
   spots.count(spot => {
     @top_at(cell.center.plus(spot), :pink) is some(top) and top.is_burst()
   })
+}
+
+// The names of the squares where more than half of a burst is under something other than its own
+// thing's drawing, whichever way the inks have slipped.
+pub fn buried_bursts(page: Page) -> List<Text> {
+  map = maps_on(page)[0]
+  patches = Plates.of(page).patches
+  var names = List<Text>()
+  for i, burst in patches {
+    middle = burst.bounds.center()
+    if not burst.is_burst() or not map.holds(middle) { continue }
+
+    // The drawing comes straight after its burst, and may be repeated later.
+    later = patches[i + 1..]
+    drawing = later[
+      ..later.find_where(patch => not patch.stays_near(middle, map.pitch() / 2.0)) else later.size
+    ]
+    intruders = later.filter(
+      patch => patch.may_touch(burst) and not drawing.any(part => part.runs == patch.runs)
+    )
+    if share_taken(burst, intruders) > 0.5 { names.push(map.name_at(middle)) }
+  }
+
+  names
+}
+
+// The most of a pink patch's area that the others take, as the blue ones slip.
+fn share_taken(area: Patch, others: [Patch]) -> F64 {
+  spots = List
+    .filled_by(45 * 45, i => {
+      area.bounds.low.plus(
+        point(F64(i % 45) + 0.5, F64(i / 45) + 0.5).times(area.bounds.extent().x / 45.0)
+      )
+    })
+    .filter(spot => area.covers(spot))
+  spared = spots.filter(spot => not others.any(other => other.ink == :pink and other.covers(spot)))
+  var fewest = spared.size
+  for degrees in 0..360 by 45 {
+    slip = point(max_misalignment, 0.0).rotated(F64(degrees))
+    fewest = min(fewest, spared.count(spot => {
+      not others.any(other => other.ink == :blue and other.covers(spot.plus(slip)))
+    }))
+  }
+
+  1.0 - F64(fewest) / F64(spots.size)
 }
 
 // The names of the squares where less than two thirds of what the plain page has drawn on a burst
@@ -130,6 +172,20 @@ data Patch {
 }
 
 fn Patch.is_burst(self) -> Bool { @is_area and @runs[0].size == 25 }
+
+fn Patch.stays_near(self, center: Point, reach: F64) -> Bool {
+  [@bounds.low, @bounds.high].all(corner => {
+    offset = corner.minus(center)
+    max(offset.x.abs(), offset.y.abs()) < reach
+  })
+}
+
+fn Patch.may_touch(self, other: Patch) -> Bool {
+  apart = @bounds.center().minus(other.bounds.center())
+  span = @bounds.extent().plus(other.bounds.extent()).times(0.5)
+  max(apart.x.abs() - span.x, apart.y.abs() - span.y)
+    <= @half_width + other.half_width + max_misalignment
+}
 
 type Plates { patches: List<Patch> }
 
