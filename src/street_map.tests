@@ -133,7 +133,9 @@ test "no mark hides which way an arrow points" (grade: Grade, number: u32) {
 
 test "no mark hides whether a thing has fallen" (grade: Grade, number: u32) {
   set_time_limit(120s)
-  for page in both_pages(Incident(grade, number)) { expect buried_things(page) == [] }
+  for page in both_pages(Incident(grade, number)) {
+    expect buried_things(page) == [] and buried_bursts(page) == []
+  }
 }
 
 // Four tracks cross E6 in the first case, and H7 in the second.
