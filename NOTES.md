@@ -14,7 +14,7 @@
 3. I never have to guess, and the grade tells me how far ahead I have to look, even if I know about
    the cake. The look-ahead is exactly the grade's, both with its near miss and without. That goes
    for what's left after a head start too.
-4. I can always tell which square a thing is in, and whether it has fallen.
+4. I can always tell which square a thing is in, and whether it has fallen, however many tracks cross it.
 5. My puzzle has an answer page, which belongs to it. Each rider's track is in one ink, and the
    report lists every casualty once, in the order that they fell.
 6. The puzzle page doesn't give the answer away.
@@ -50,9 +50,9 @@
 - The melon stall and the policeman always fall. The wedding cake always stands on a crossing that a
   swing just missed, and no standing thing was just missed more often. Which square every other
   thing gets, and which way it falls, is left to chance.
-- On the answer page, tracks run over fallen things and may hide most of a drawing. They leave its
-  burst, and every word on the map, clear enough to read. A head start's tracks pass behind the
-  drawings, so only an arrow, a number or a landing's dot lies on one.
+- Tracks run unbroken over fallen things. With their arrows, numbers, dots and bare margins they take at
+  most half of a burst, and they leave every word on the map clear. On the answer page they may hide
+  much of a drawing. A head start's margins pass behind the drawings, so only its ink lies on one.
 - In a browser the pages are grainy, overprinted and slightly misaligned. Their lines and words print
   sharp.
 - The things are written into the sheet's SVG in reading order.

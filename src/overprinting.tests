@@ -95,22 +95,40 @@ fn Plates.burst_points_in(self, cell: Cell) -> Int {
 // The names of the squares where more than half of a burst is under something other than its own
 // thing's drawing, whichever way the inks have slipped.
 pub fn buried_bursts(page: Page) -> List<Text> {
+  spoiled_bursts(page, (burst, drawing, later) => {
+    share_taken(burst, later.filter(patch => not patch.is_one_of(drawing))) > 0.5
+  })
+}
+
+// The names of the squares where a track on a burst gives way to the thing's drawing, to a tint or
+// to bare paper.
+pub fn broken_tracks(page: Page) -> List<Text> {
+  spoiled_bursts(page, (burst, drawing, later) => {
+    plates = Plates { patches: copy later }
+    tracks = later.filter(
+      patch => not patch.is_area and patch.coverage > 0.0 and not patch.is_one_of(drawing)
+    )
+    tracks.any(track => track.runs[0].filter(spot => burst.covers(spot)).any(spot => {
+      plates.top_at(spot, track.ink) is some(top) and (top.coverage < 1.0 or top.is_one_of(drawing))
+    }))
+  })
+}
+
+// `is_spoiled` is given each burst on the map, its thing's drawing and all the later marks near it.
+// The drawing comes straight after its burst, and may be repeated later.
+fn spoiled_bursts(page: Page, is_spoiled: fn(Patch, [Patch], [Patch]) -> Bool) -> List<Text> {
   map = maps_on(page)[0]
   patches = Plates.of(page).patches
   var names = List<Text>()
   for i, burst in patches {
     middle = burst.bounds.center()
     if not burst.is_burst() or not map.holds(middle) { continue }
-
-    // The drawing comes straight after its burst, and may be repeated later.
     later = patches[i + 1..]
-    drawing = later[
-      ..later.find_where(patch => not patch.stays_near(middle, map.pitch() / 2.0)) else later.size
-    ]
-    intruders = later.filter(
-      patch => patch.may_touch(burst) and not drawing.any(part => part.runs == patch.runs)
-    )
-    if share_taken(burst, intruders) > 0.5 { names.push(map.name_at(middle)) }
+    parts =
+      later.find_where(patch => not patch.stays_near(middle, map.pitch() / 2.0)) else later.size
+    if is_spoiled(burst, later[..parts], later.filter(patch => patch.may_touch(burst))) {
+      names.push(map.name_at(middle))
+    }
   }
 
   names
@@ -172,6 +190,8 @@ data Patch {
 }
 
 fn Patch.is_burst(self) -> Bool { @is_area and @runs[0].size == 25 }
+
+fn Patch.is_one_of(self, others: [Patch]) -> Bool { others.any(other => other.runs == @runs) }
 
 fn Patch.stays_near(self, center: Point, reach: F64) -> Bool {
   [@bounds.low, @bounds.high].all(corner => {

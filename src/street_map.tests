@@ -3,7 +3,7 @@ import ./answer_page { answer_page }
 import ./generator { Grade }
 import ./incident { Incident }
 import ./map_reading { areas, bounds_of, maps_on, sightings }
-import ./overprinting { buried_arrowheads, buried_bursts, buried_things, illegible }
+import ./overprinting { broken_tracks, buried_arrowheads, buried_bursts, buried_things, illegible }
 import ./proofreading { wording }
 import ./puzzle_page { puzzle_page }
 import ./report { Report }
@@ -139,7 +139,13 @@ test "no mark hides whether a thing has fallen" (grade: Grade, number: u32) {
 }
 
 // Four tracks cross E6 in the first case, and H7 in the second.
-test "half of a burst is left where the tracks are thickest" {
+test "half of a burst is left where the tracks are thickest, and they're unbroken" {
   incident = each(Incident(:fiendish, 64), Incident(:easy, 14))
   expect both_pages(incident).map(page => buried_bursts(page)) == [[], [], []]
+  expect both_pages(incident).map(page => broken_tracks(page)) == [[], [], []]
+}
+
+test "no track is broken where it crosses a burst" (grade: Grade, number: u32) {
+  set_time_limit(120s)
+  for page in both_pages(Incident(grade, number)) { expect broken_tracks(page) == [] }
 }

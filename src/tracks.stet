@@ -15,18 +15,22 @@ pub fn draw_sweep(edit page: Page, grid: Grid, swing: Swing) {
   }
 }
 
-// Both riders' tracks, with the swings numbered from 1.
-pub fn draw_route(edit page: Page, grid: Grid, start: Sofa, route: [Swing]) {
-  clear_the_way(edit page, grid, route)
-  for swing in route {
-    draw_track(edit page, grid, swing, rider_on(swing.from, start))
-  }
-
-  number_swings(edit page, grid, start, route)
+// A track's width, and its arrowhead's, are shares of a square. The arrowhead runs from `base` to
+// `tip` degrees round the swing. A swing that's alone in a picture is bold. A route is fine, since
+// four of its tracks can cross one burst, and with their margins they have to leave half of it.
+table Weight | width: F64 | arrowhead_width: F64 | base: F64 | tip: F64 {
+  bold       | 0.085      | 0.3                  | 54.0      | 64.0
+  fine       | 0.045      | 0.22                 | 53.0      | 60.5
 }
 
-// The same tracks for a sheet, where the clues still have to be read. Four tracks can cross one
-// square, so what they knocked over is drawn again in front of them, under the arrows and numbers.
+// Both riders' tracks, with the swings numbered from 1.
+pub fn draw_route(edit page: Page, grid: Grid, start: Sofa, route: [Swing]) {
+  clear_the_way(edit page, grid, start, route)
+  ink_swings(edit page, grid, start, route)
+}
+
+// The same tracks for a sheet, where the clues still have to be read. So what they knocked over is
+// drawn again in front of their bare margins, and only their ink lies on it.
 pub fn draw_opening(
   edit page: Page,
   grid: Grid,
@@ -34,26 +38,34 @@ pub fn draw_opening(
   opening: [Swing],
   exhibits: [Exhibit],
 ) {
-  clear_the_way(edit page, grid, opening)
-  for swing in opening {
-    draw_path(edit page, grid, swing, rider_on(swing.from, start))
-  }
-
+  clear_the_way(edit page, grid, start, opening)
   for exhibit in exhibits {
     if fate_of(exhibit.square, opening) == :standing { continue }
     draw_wreck(edit page, exhibit.thing.drawing(), exhibit.lean, grid.cell(exhibit.square))
   }
 
-  for swing in opening {
-    draw_arrowhead(edit page, grid, swing, rider_on(swing.from, start))
-  }
-
-  number_swings(edit page, grid, start, opening)
+  ink_swings(edit page, grid, start, opening)
 }
 
-// A bare margin keeps a track clear of whatever it runs over.
-fn clear_the_way(edit page: Page, grid: Grid, route: [Swing]) {
-  for swing in route { page.clear(:line(arc(grid, swing), 0.15 * grid.pitch())) }
+// A bare margin keeps a track clear of whatever it runs over. It's left by the track's own ink, so
+// that the two slip together.
+fn clear_the_way(edit page: Page, grid: Grid, start: Sofa, route: [Swing]) {
+  for swing in route {
+    ink = rider_on(swing.from, start).ink
+    page.cover(ink, :line(arc(grid, swing), 2.0 * Weight.fine.width * grid.pitch()), 0.0)
+  }
+}
+
+fn ink_swings(edit page: Page, grid: Grid, start: Sofa, route: [Swing]) {
+  for swing in route {
+    draw_path(edit page, grid, swing, rider_on(swing.from, start), :fine)
+  }
+
+  for swing in route {
+    draw_arrowhead(edit page, grid, swing, rider_on(swing.from, start), :fine)
+  }
+
+  number_swings(edit page, grid, start, route)
 }
 
 // Each swing gets a dot where it lands, and its number halfway along.
@@ -69,23 +81,24 @@ fn number_swings(edit page: Page, grid: Grid, start: Sofa, route: [Swing]) {
   }
 }
 
-// The wheel's path, with an arrowhead, in the rider's own ink.
+// The wheel's path in a picture of one swing, with an arrowhead, in the rider's own ink.
 pub fn draw_track(edit page: Page, grid: Grid, swing: Swing, rider: Rider) {
-  draw_path(edit page, grid, swing, rider)
-  draw_arrowhead(edit page, grid, swing, rider)
+  draw_path(edit page, grid, swing, rider, :bold)
+  draw_arrowhead(edit page, grid, swing, rider, :bold)
 }
 
-fn draw_path(edit page: Page, grid: Grid, swing: Swing, rider: Rider) {
-  page.cover(rider.ink, :line(arc(grid, swing), 0.085 * grid.pitch()))
+fn draw_path(edit page: Page, grid: Grid, swing: Swing, rider: Rider, weight: Weight) {
+  page.cover(rider.ink, :line(arc(grid, swing), weight.width * grid.pitch()))
 }
 
 // The arrowhead comes just after the swing's number, since further on it would be in the middle of
 // the street, where a label may be.
-fn draw_arrowhead(edit page: Page, grid: Grid, swing: Swing, rider: Rider) {
+fn draw_arrowhead(edit page: Page, grid: Grid, swing: Swing, rider: Rider, weight: Weight) {
+  barb = weight.arrowhead_width / 4.0  // Half of its width, where the sofa is two squares long.
   arrowhead = polygon([
-    on_arc(grid, swing, 64.0),
-    on_arc(grid, swing, 54.0, reach: 1.075),
-    on_arc(grid, swing, 54.0, reach: 0.925),
+    on_arc(grid, swing, weight.tip),
+    on_arc(grid, swing, weight.base, reach: 1.0 + barb),
+    on_arc(grid, swing, weight.base, reach: 1.0 - barb),
   ])
   page.cover(rider.ink, :fill(arrowhead))
 }

@@ -59,7 +59,8 @@ CASES = [("easy", 16), ("medium", 7), ("hard", 116), ("fiendish", 372), ("fiendi
 hint_page = pages("fiendish", 2926, "--hint-page")[2]
 # In each of these, four of the drawn tracks cross one fallen thing.
 head_starts = [pages(*case, "--head-start", "6")[0] for case in [("easy", 14), ("hard", 59)]]
-to_look_at = [page for case in CASES for page in pages(*case)] + [hint_page, *head_starts]
+crowded_answer = pages("fiendish", 64)[1]
+to_look_at = [page for case in CASES for page in pages(*case)] + [hint_page, *head_starts, crowded_answer]
 faults = [f"{page}: {fault}" for page in to_look_at for fault in faults_of(page)]
 assert not faults, "\n" + "\n".join(faults)
 
