@@ -37,6 +37,15 @@ test "the sheet prints each rule that the route has to obey" {
   expect wording(sheet_for(Incident(:easy, 1))).contains(rule)
 }
 
+test "rule 5 goes on to stuck ends and cut-offs, with a head start or without" {
+  incident = Incident(:easy, each(1, 34))
+  expect wording(sheet_for(incident, each(0, 6))).contains(
+    "5 Just one route fits. Work from both ends, and expect to look up to 2 swings ahead to rule "
+      + "out a wrong turn. A turn is also wrong if it leaves the other end stuck, or leaves no way "
+      + "in, or no way out, for something fallen that the sofa has yet to hit."
+  )
+}
+
 test "the key shows a burst over FALLEN, and a line of ground over STANDING" {
   (label, fate) = each(("FALLEN", Fate.fallen), ("STANDING", Fate.standing))
   page = sheet_for(Incident(:easy, 1))
