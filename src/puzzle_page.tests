@@ -1,10 +1,14 @@
 import random
 import ./figure { Bounds, Point }
+import ./head_start { SwingCount }
+import ./hints { help }
 import ./incident { Incident }
 import ./map_reading { areas, arrowheads, bounds_of, distance, lettering, maps_on, sightings }
 import ./overprinting { buried_arrowheads, buried_things, buried_wrecks, illegible }
 import ./press { Ink, Mark }
 import ./proofreading { overflowing, wording }
+import ./reasoning { Grief }
+import ./workings { Workings }
 
 fn sheet_for(incident: Incident, swings_drawn: Int = 0) -> Page {
   opening = incident.puzzle.answer[..swings_drawn]
@@ -44,6 +48,31 @@ test "rule 5 goes on to stuck ends and cut-offs, with a head start or without" {
       + "out a wrong turn. A turn is also wrong if it leaves the other end stuck, or leaves no way "
       + "in, or no way out, for something fallen that the sofa has yet to hit."
   )
+}
+
+// A new kind of reason doesn't compile until the sheet's words for it are here.
+table words_for(grief: Grief) -> Str {
+  :hits(_)           => "nothing that is still standing"
+  :repeats           => "or came back to a position"
+  :joins_without(_)  => "The sofa hit everything fallen"
+  :strands_other_end => "leaves the other end stuck"
+  :cuts_off(_)       => "leaves no way in, or no way out, for something fallen"
+}
+
+test "the sheet names every way of ruling out a turn that solving it at its grade takes" (
+  grade: Grade,
+  number: u32,
+  swings_drawn: SwingCount?,
+) {
+  set_time_limit(120s)
+  incident = Incident(grade, number)
+  words = wording(sheet_for(incident, swings_drawn else 0))
+  blank = Workings.read(incident.puzzle.scene, "", "")
+  :all(hints) = help(incident, blank, :all) else panic("it's not solved yet")
+  for hint in hints {
+    if hint.inference.reasons.is_empty() { expect words.contains("never left the map") }
+    for reason in hint.inference.reasons { expect words.contains(words_for(reason.grief)) }
+  }
 }
 
 test "the key shows a burst over FALLEN, and a line of ground over STANDING" {
