@@ -13,7 +13,8 @@
 2. No other route does that.
 3. I never have to guess, and the grade tells me how far ahead I have to look, even if I know about
    the cake. The look-ahead is exactly the grade's, both with its near miss and without. That goes
-   for what's left after a head start too.
+   for what's left after a head start too. The sheet names every way of ruling out a turn that the
+   grade counts on.
 4. I can always tell which square a thing is in, and whether it has fallen, however many tracks cross it.
 5. My puzzle has an answer page, which belongs to it. Each rider's track is in one ink, and the
    report lists every casualty once, in the order that they fell.

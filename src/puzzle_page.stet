@@ -36,7 +36,7 @@ pub fn puzzle_page(
     size: 3.4,
   })
 
-  grid = Grid { corner: point(22.0, 47.0), width: 166.0, size: scene.size }
+  grid = Grid { corner: point(26.5, 47.0), width: 157.0, size: scene.size, type_scale: 1.06 }
   draw_map(edit page, grid, scene, exhibits)
   draw_opening(edit page, grid, scene.start, head_start, exhibits)
   draw_riders(edit page, grid, scene)
@@ -51,7 +51,7 @@ pub fn puzzle_page(
 fn announce_head_start(edit page: Page, count: Int) {
   swings = if count == 1 { "swing is" } else { "{count} swings are" }
   font = Font { face: :bold, size: 3.2, alignment: :middle }
-  page.write("The first {swings} drawn for you.", point(page_width / 2.0, 217.3), font)
+  page.write("The first {swings} drawn for you.", point(page_width / 2.0, 208.3), font)
 }
 
 fn rules(grade: Grade, scene: Scene) -> List<Text> {
@@ -64,12 +64,13 @@ fn rules(grade: Grade, scene: Scene) -> List<Text> {
     "It never left the map, or came back to a position that it had been in. A rider may come back "
       + "to a crossing.",
     "Just one route fits. Work from both ends, and expect to look up to {grade.look_ahead} swings "
-      + "ahead to rule out a wrong turn.",
+      + "ahead to rule out a wrong turn. A turn is also wrong if it leaves the other end stuck, or "
+      + "leaves no way in, or no way out, for something fallen that the sofa has yet to hit.",
   ]
 }
 
 fn write_rules(edit page: Page, grade: Grade, scene: Scene) {
-  var y = 222.0
+  var y = 213.0
   for i, rule in rules(grade, scene) {
     page.write("{i + 1}", point(60.0, y), Font { face: :bold, size: 3.2 })
     y = write_paragraph(edit page, rule, point(64.0, y), 108.0, Font { face: :plain, size: 3.2 })
@@ -80,7 +81,7 @@ fn write_rules(edit page: Page, grade: Grade, scene: Scene) {
 const caption = Font { face: :bold, size: 2.9, alignment: :middle }
 
 fn draw_sample_swing(edit page: Page) {
-  grid = Grid { corner: point(margin, 219.5), width: 39.0, size: 3 }
+  grid = Grid { corner: point(margin, 210.5), width: 39.0, size: 3 }
   swing = Swing {
     from: Square { x: 2, y: 2 },
     anchor: Square { x: 0, y: 2 },
@@ -98,12 +99,12 @@ fn draw_sample_swing(edit page: Page) {
   draw_track(edit page, grid, swing, :pinkerton)
   draw_rider(edit page, :pinkerton, grid.cell(swing.from))
   draw_rider(edit page, :bluett, grid.cell(swing.anchor))
-  page.write("One swing flattens the pink.", point(margin + 19.5, 263.0), caption)
+  page.write("One swing flattens the pink.", point(margin + 19.5, 254.0), caption)
 }
 
 fn draw_key(edit page: Page) {
   for fate in Fate.all {
-    center = point(186.0, 227.0 + 23.0 * F64(Int(fate)))
+    center = point(186.0, 218.0 + 23.0 * F64(Int(fate)))
     draw_thing(edit page, Thing.hydrant.drawing(), fate, :right, Cell { center, width: 17.0 })
     page.write(fate.name.upper_ascii(), center.plus(point(0.0, 11.5)), caption)
   }

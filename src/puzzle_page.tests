@@ -75,6 +75,27 @@ test "the sheet names every way of ruling out a turn that solving it at its grad
   }
 }
 
+test "the sheet's type keeps its size, on the map and off it" {
+  grade = each(Grade.all)
+  page = sheet_for(Incident(grade, 1), 1)
+  map = maps_on(page)[0]
+  expect map.frame.extent().x >= 0.9 * 166.0
+  var on_map = List<F64>()
+  for mark in page.marks {
+    :words(text, baseline, font) = mark.shape else continue
+    if map.holds(baseline) {
+      on_map.push(font.size * F64(map.size))
+    } else if baseline.y > map.frame.high.y and text.size > 30 {
+      expect font.size >= 3.2
+    }
+  }
+
+  // The swing's number, the four wheels' initials, START and END, in millimeters times squares.
+  least = [46.4, 42.5, 42.5, 53.7, 53.7, 39.8, 39.8]
+  expect on_map.size == least.size
+  for i, size in on_map { expect size >= least[i] }
+}
+
 test "the key shows a burst over FALLEN, and a line of ground over STANDING" {
   (label, fate) = each(("FALLEN", Fate.fallen), ("STANDING", Fate.standing))
   page = sheet_for(Incident(:easy, 1))

@@ -39,8 +39,8 @@ proof fn swing_keeps_its_rider(swing: Swing, start: Sofa, size: MapSize) {
   claim rider_on(swing.anchor, start) != rider_on(swing.from, start)
 }
 
-// Where a map is on the page.
-pub data Grid { corner: Point, width: F64, size: MapSize }
+// Where a map is on the page. The words on it are in proportion to its squares, times `type_scale`.
+pub data Grid { corner: Point, width: F64, size: MapSize, type_scale: F64 = 1.0 }
 
 pub fn Grid.pitch(self) -> F64 { @width / F64(@size) }
 
@@ -76,17 +76,18 @@ pub fn draw_map(edit page: Page, grid: Grid, scene: Scene, exhibits: [Exhibit]) 
 // room there for END. START is too long for that, so it's on the side that's off the streets.
 pub fn label_ends(edit page: Page, grid: Grid, scene: Scene) {
   label_seat(edit page, grid, scene.start, "START")
-  write_along(edit page, scene.finish, "END", grid.center(scene.finish.middle()), grid.pitch())
+  write_along(edit page, grid, scene.finish, "END", grid.center(scene.finish.middle()))
 }
 
 // The riders stand at the start, and a wheel shows where each of them ended up.
 pub fn draw_riders(edit page: Page, grid: Grid, scene: Scene) {
   for square in [scene.start.swinger, scene.start.anchor] {
-    draw_rider(edit page, rider_on(square, scene.start), grid.cell(square))
+    draw_rider(edit page, rider_on(square, scene.start), grid.cell(square), grid.type_scale)
   }
 
   for square in [scene.finish.swinger, scene.finish.anchor] {
-    draw_wheel(edit page, rider_on(square, scene.start), grid.center(square), 0.24 * grid.pitch())
+    rider = rider_on(square, scene.start)
+    draw_wheel(edit page, rider, grid.center(square), 0.24 * grid.pitch(), grid.type_scale)
   }
 }
 
@@ -159,11 +160,12 @@ fn sofa_placement(grid: Grid, sofa: Sofa) -> Placement {
 
 pub fn label_seat(edit page: Page, grid: Grid, sofa: Sofa, label: Str) {
   seat = sofa_placement(grid, sofa).apply(point(0.0, 10.0))
-  write_along(edit page, sofa, label, seat, grid.pitch())
+  write_along(edit page, grid, sofa, label, seat)
 }
 
-fn write_along(edit page: Page, sofa: Sofa, label: Str, center: Point, pitch: F64) {
-  font = Font { face: :bold, size: 0.24 * pitch, alignment: :middle, degrees: heading(sofa) }
+fn write_along(edit page: Page, grid: Grid, sofa: Sofa, label: Str, center: Point) {
+  size = 0.24 * grid.pitch() * grid.type_scale
+  font = Font { face: :bold, size, alignment: :middle, degrees: heading(sofa) }
   page.write(label, center.plus(point(0.0, 0.36 * font.size).rotated(F64(font.degrees))), font)
 }
 
@@ -188,19 +190,19 @@ const rider_limbs =
 
 const rider_head = Figure.parse("O50 16 9 9")
 
-pub fn draw_rider(edit page: Page, rider: Rider, cell: Cell) {
+pub fn draw_rider(edit page: Page, rider: Rider, cell: Cell, type_scale: F64 = 1.0) {
   placement = cell.placement()
   page.clear(:line(rider_limbs.placed(placement), 0.15 * cell.width))
   page.clear(:line(rider_head.placed(placement), 0.08 * cell.width))
   page.cover(rider.ink, :line(rider_limbs.placed(placement), 0.07 * cell.width))
   page.cover(rider.ink, :fill(rider_head.placed(placement)))
-  draw_wheel(edit page, rider, placement.apply(point(50.0, 72.0)), 0.19 * cell.width)
+  draw_wheel(edit page, rider, placement.apply(point(50.0, 72.0)), 0.19 * cell.width, type_scale)
 }
 
 // The initial tells the riders apart on a page that's printed in gray.
-fn draw_wheel(edit page: Page, rider: Rider, hub: Point, radius: F64) {
+fn draw_wheel(edit page: Page, rider: Rider, hub: Point, radius: F64, type_scale: F64) {
   page.clear(:fill(circle(hub, radius)))
   page.cover(rider.ink, :line(circle(hub, radius), 0.3 * radius))
-  font = Font { face: :bold, size: 1.35 * radius, alignment: :middle }
+  font = Font { face: :bold, size: 1.35 * radius * type_scale, alignment: :middle }
   page.print(rider.ink, :words(rider.initial, hub.plus(point(0.0, 0.36 * font.size)), font))
 }

@@ -75,7 +75,7 @@ fn number_swings(edit page: Page, grid: Grid, start: Sofa, route: [Swing]) {
     page.cover(ink, :fill(circle(grid.center(swing.to), 0.1 * grid.pitch())))
 
     middle = on_arc(grid, swing, 45.0)
-    font = Font { face: :bold, size: 0.28 * grid.pitch(), alignment: :middle }
+    font = Font { face: :bold, size: 0.28 * grid.pitch() * grid.type_scale, alignment: :middle }
     page.cover(ink, :fill(circle(middle, 0.22 * grid.pitch())))
     page.cover(ink, :words("{i + 1}", middle.plus(point(0.0, 0.36 * font.size)), font), 0.0)
   }

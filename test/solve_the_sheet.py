@@ -7,7 +7,7 @@ import subprocess
 import xml.etree.ElementTree as ElementTree
 
 SVG = "{http://www.w3.org/2000/svg}"
-SHEET_MAP, ANSWER_MAP = (22, 47, 166), (21, 35, 138)  # Each map's left, top and width.
+SHEET_MAP, ANSWER_MAP = (26.5, 47, 157), (21, 35, 138)  # Each map's left, top and width.
 
 
 def numbers(text):
