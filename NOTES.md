@@ -1,10 +1,11 @@
 # Notes
 
 ## Open questions about the spec
-- Should `--out` follow a link that leads to a folder above the link itself, such as `ln -s .. up`? Stet
-  won't trust a link inside a folder that the program may edit, so that would take leave to edit
-  anything, which the program mustn't have. It's refused, with Stet's advice, and `--out ..` works. So
-  is a link that leads out of the working folder and is named like a page, `sofa-*.svg`.
+- Does `--out` have to follow two odd kinds of link? One leads to a folder that the link itself is in,
+  such as `ln -s .. up`, unless that's the working folder. The other is in the working folder and is
+  named like a page, `sofa-*.svg`. Stet won't trust a link in a place that the program may edit, so both
+  are denied, with its advice and exit code 1. Allowing them all would let the program touch more than
+  rule 14 does. The folder's real name works.
 
 ## Rules that must always hold
 1. The answer is a trip that the riders could make: they take turns, swing quarter circles, stay on
