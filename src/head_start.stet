@@ -32,18 +32,12 @@ spec fn is_graded_truly_after(incident: Incident, opening: [Swing]) -> Bool {
   deduce(scene, look_ahead, none, opening) is some(deduction)
     and deduction.route == incident.puzzle.answer
     and deduction.look_ahead == look_ahead
-    and every exhibit in incident.exhibits {
-      if exhibit.thing == :wedding_cake {
-        deduce(scene, look_ahead, exhibit.square, opening)?.look_ahead == look_ahead
-      }
-    }
+    and deduce(scene, look_ahead, incident.cake, opening)?.look_ahead == look_ahead
 }
 
 // The grade has to be true whether or not the solver knows that a swing just missed the cake.
 fn keeps_the_grade(incident: Incident, opening: [Swing]) -> Bool {
-  needs_grades_look(incident, opening, none) and incident.exhibits.all(exhibit => {
-    exhibit.thing != :wedding_cake or needs_grades_look(incident, opening, exhibit.square)
-  })
+  needs_grades_look(incident, opening, none) and needs_grades_look(incident, opening, incident.cake)
 }
 
 fn needs_grades_look(incident: Incident, opening: [Swing], near_miss: Square?) -> Bool {

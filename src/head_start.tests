@@ -23,13 +23,12 @@ test "a plain model needs the grade's look after a head start, and less after an
   set_time_limit(120s)
   incident = Incident(grade, number)
   (scene, look) = (incident.puzzle.scene, grade.look_ahead)
-  cake = incident.exhibits.first_where(exhibit => exhibit.thing == :wedding_cake)?.square
   drawn = head_start(incident, most)
-  for known in [none, cake] {
+  for known in [none, incident.cake] {
     expect is_solvable(scene, look, known, drawn) and not is_solvable(scene, look - 1, known, drawn)
   }
 
   for count in drawn.size + 1..=most {
-    expect is_solvable(scene, look - 1, cake, incident.puzzle.answer[..count])
+    expect is_solvable(scene, look - 1, incident.cake, incident.puzzle.answer[..count])
   }
 }

@@ -9,7 +9,15 @@ import ./scene { Clue, Fate }
 import ./sofa { Square, Swing }
 
 pub data Exhibit { thing: Thing, square: Square, fate: Fate, lean: Lean }
-pub data Incident { grade: Grade, number: Int, puzzle: Puzzle, exhibits: List<Exhibit> }
+
+// `cake` is the wedding cake's square, which is a clue too for a solver who knows about it.
+pub data Incident {
+  grade: Grade,
+  number: Int,
+  puzzle: Puzzle,
+  cake: Square,
+  exhibits: List<Exhibit>,
+}
 
 // The same grade and number always give the same incident.
 pub fn Incident.new(grade: Grade, number: Int) -> Incident {
@@ -20,18 +28,19 @@ pub fn Incident.new(grade: Grade, number: Int) -> Incident {
     result.puzzle.scene.clues.has(clue) == shows(result.exhibits, clue.square, clue.fate)
   }
 
+  // There's one cake, and it's drawn in the square that the grade counts on.
+  claim has_cake(result.exhibits)
+  claim has_cake_only_on(result.exhibits, result.cake)
+
   // The grade is the look-ahead that I need, whether or not I know that a swing just missed the
   // cake.
-  claim is_graded_truly(result, none)
-  claim has_cake(result.exhibits)
-  claim every exhibit in result.exhibits {
-    if exhibit.thing == :wedding_cake { is_graded_truly(result, exhibit.square) }
-  }
+  claim is_graded_truly(result, none) and is_graded_truly(result, result.cake)
 
   var rng = random.stream(number, Int(grade))
   puzzle = generator.generate(grade, edit rng)
-  exhibits = furnish(puzzle.scene.squares(:fallen), narrowest_escape_first(puzzle), edit rng)
-  Incident { grade, number, puzzle, exhibits }
+  standing = narrowest_escape_first(puzzle)
+  exhibits = furnish(puzzle.scene.squares(:fallen), standing, edit rng)
+  Incident { grade, number, puzzle, cake: standing[0], exhibits }
 }
 
 spec fn is_graded_truly(incident: Incident, near_miss: Square?) -> Bool {

@@ -16,7 +16,7 @@ test "the melons and the policeman fall, and the sofa just misses the cake" (num
   by_thing = Map.of(incident.exhibits, exhibit => (exhibit.thing, exhibit))
   expect by_thing.get(:melon_stall)?.fate == :fallen and by_thing.get(:policeman)?.fate == :fallen
   cake = by_thing.get(:wedding_cake) else panic("there's always a cake")
-  expect cake.fate == :standing
+  expect cake.fate == :standing and cake.square == incident.cake
   expect incident.puzzle.answer.any(swing => swing.just_misses(cake.square))
 }
 
@@ -81,12 +81,10 @@ test "no standing thing was just missed more often than the cake" (number: u32) 
 
 // Whether a plain model needs exactly this look, both knowing of the cake's near miss and not.
 fn needs_exactly(incident: Incident, look: Int) -> Bool {
-  cake = incident.exhibits.first_where(exhibit => exhibit.thing == :wedding_cake)
-    else panic("there's always a cake")
-  hints: List<Square?> = [none, cake.square]
-  hints.all(hint => {
-    is_solvable(incident.puzzle.scene, look, hint)
-      and not is_solvable(incident.puzzle.scene, look - 1, hint)
+  near_misses: List<Square?> = [none, incident.cake]
+  near_misses.all(near_miss => {
+    is_solvable(incident.puzzle.scene, look, near_miss)
+      and not is_solvable(incident.puzzle.scene, look - 1, near_miss)
   })
 }
 
@@ -97,7 +95,7 @@ test "knowing of the cake's near miss doesn't shorten the look" {
   expect needs_exactly(Incident(grade, number), look)
 }
 
-test "any case needs its grade's look, with the cake's hint as without" (
+test "any case needs its grade's look, with the cake's near miss as without" (
   grade: Grade,
   number: u32,
 ) {

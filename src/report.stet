@@ -25,9 +25,7 @@ pub fn Report.on(incident: Incident, edit rng: Rng) -> Report {
     "At {rng.between(1, 5)}:{rng.below(60).zero_pad(2)} p.m., {pick(conditions, edit rng)}, "
       + "one {pick(sofas, edit rng)} left {scene.start.middle().name()} in the care of two unicyclists. "
       + "It reached {scene.finish.middle().name()} in {route.size} swings. The following occurred."
-  cake = incident.exhibits.first_where(exhibit => exhibit.thing == :wedding_cake)
-    else panic("there's always a cake")
-  findings = "The wedding cake at {cake.square.name()} {pick(escapes, edit rng)} "
+  findings = "The wedding cake at {incident.cake.name()} {pick(escapes, edit rng)} "
     + "{pick(statements, edit rng)} {pick(outcomes, edit rng)}"
   Report { summary, entries, findings }
 }

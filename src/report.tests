@@ -30,8 +30,8 @@ test "the report names each casualty once, in order, with the rider who was swin
 
   expect next == report.entries.size
   expect report.summary.contains("in {incident.puzzle.answer.size} swings")
-  cake = upright.first_where(exhibit => exhibit.thing == :wedding_cake) else panic("it's standing")
-  expect report.findings.starts_with("The wedding cake at {cake.square.name()} ")
+  expect upright.map(exhibit => exhibit.square).has(incident.cake)
+  expect report.findings.starts_with("The wedding cake at {incident.cake.name()} ")
 }
 
 test "every account fits on its line" {
