@@ -2,7 +2,7 @@
 // takes clues away for as long as the grade's look-ahead is still enough to find the route.
 import random { Rng }
 import ./puzzle { Puzzle, has_another_route }
-import ./reasoning { deduce }
+import ./reasoning { Deduction, deduce }
 import ./scene { Clue, Fate, Scene, fate_of, obeys_the_rules }
 import ./sofa { Coordinate, MapSize, Sofa, Square, Swing, all_squares }
 
@@ -18,17 +18,30 @@ pub table Grade | look_ahead: Int | size: MapSize | swings: Int | casualties: In
 pub const most_casualties = 14
 pub const most_clues = 24
 
-pub fn generate(grade: Grade, edit rng: Rng) -> Puzzle {
-  // Reasoning finds the answer, and its hardest step takes exactly the grade's look-ahead.
-  claim deduce(result.scene, grade.look_ahead) is some(deduction)
-    and deduction.route == result.answer
-    and deduction.look_ahead == grade.look_ahead
+// What a grade promises. After any `opening` swings that are drawn already, reasoning finds the
+// answer, and its hardest step takes exactly the grade's look-ahead. That's so whether or not the
+// solver knows that a swing just missed the cake.
+pub spec fn is_graded_truly(grade: Grade, puzzle: Puzzle, cake: Square, opening: [Swing]) -> Bool {
+  promised = Deduction { route: puzzle.answer, look_ahead: grade.look_ahead }
+  deduce(puzzle.scene, grade.look_ahead, none, opening) == promised
+    and deduce(puzzle.scene, grade.look_ahead, cake, opening) == promised
+}
 
-  // It does the same for someone who knows that a swing just missed the cake.
+// The check behind that promise, for one solver, who may know of the cake's near miss.
+pub fn needs_grades_look(
+  grade: Grade,
+  scene: Scene,
+  near_miss: Square? = none,
+  opening: [Swing] = [],
+) -> Bool {
+  deduce(scene, grade.look_ahead, near_miss, opening)?.look_ahead == grade.look_ahead
+}
+
+pub fn generate(grade: Grade, edit rng: Rng) -> Puzzle {
+  // There's a place for the cake that a swing just missed, and the grade is true with it there.
   claim narrowest_escape_first(result).first() is some(cake)
-    and deduce(result.scene, grade.look_ahead, cake) is some(deduction)
-    and deduction.route == result.answer
-    and deduction.look_ahead == grade.look_ahead
+    and result.answer.any(swing => swing.just_misses(cake))
+    and is_graded_truly(grade, result, cake, [])
 
   claim is_as_advertised(grade, result.scene.size, result.answer.size)
   claim starts_at_the_edge(result.scene.start, result.scene.size)
@@ -45,11 +58,11 @@ pub fn generate(grade: Grade, edit rng: Rng) -> Puzzle {
   loop {
     route = wander(grade, edit rng) else continue
     scene = choose_clues(grade, route, edit rng) else continue
-    if not needs_look_ahead(scene, grade.look_ahead) { continue }
+    if not needs_grades_look(grade, scene) { continue }
     if not fits_the_page(scene) or not casualties_matter(scene, route) { continue }
     puzzle = Puzzle.verify(scene, route) else panic("reasoning only finds a route that's unique")
     cake = cake_square(puzzle) else continue
-    if needs_look_ahead(scene, grade.look_ahead, near_miss: cake) { return puzzle }
+    if needs_grades_look(grade, scene, near_miss: cake) { return puzzle }
   }
 }
 
@@ -81,11 +94,6 @@ spec fn has_room_for_each_clue(scene: Scene) -> Bool {
       and not scene.start.covers(clue.square)
       and not scene.finish.covers(clue.square)
   }
-}
-
-// Whether the hardest step in solving the scene looks exactly this far ahead.
-fn needs_look_ahead(scene: Scene, look_ahead: Int, near_miss: Square? = none) -> Bool {
-  deduce(scene, look_ahead, near_miss) is some(deduction) and deduction.look_ahead == look_ahead
 }
 
 fn fits_the_page(scene: Scene) -> Bool {

@@ -1,7 +1,7 @@
 // Decides which of the answer's swings are drawn on the sheet for a beginner.
+import ./generator { is_graded_truly, needs_grades_look }
 import ./incident { Incident }
-import ./reasoning { deduce }
-import ./sofa { Square, Swing }
+import ./sofa { Swing }
 import ./workings { has_ends }
 
 pub type SwingCount = Int where 1 <= it <= 6
@@ -14,33 +14,24 @@ pub fn head_start(incident: Incident, most: SwingCount) -> List<Swing> {
   claim 1 <= result.size <= most and has_ends(incident.puzzle.answer, result, [])
 
   // The grade is still true, and I get fewer swings than I asked for only to keep it so.
-  claim is_graded_truly_after(incident, result)
+  claim is_graded_truly(incident.grade, incident.puzzle, incident.cake, result)
   claim every count in result.size + 1..=most {
-    not is_graded_truly_after(incident, incident.puzzle.answer[..count])
+    not is_graded_truly(
+      incident.grade,
+      incident.puzzle,
+      incident.cake,
+      incident.puzzle.answer[..count],
+    )
   }
 
+  (grade, scene) = (incident.grade, incident.puzzle.scene)
   for count in reverse 1..=most {
     opening = incident.puzzle.answer[..count]
-    if keeps_the_grade(incident, opening) { return opening }
+    if needs_grades_look(grade, scene, none, opening)
+        and needs_grades_look(grade, scene, incident.cake, opening) {
+      return opening
+    }
   }
 
   panic("the first swing has no other way to go, so drawing it makes nothing easier")
-}
-
-spec fn is_graded_truly_after(incident: Incident, opening: [Swing]) -> Bool {
-  (scene, look_ahead) = (incident.puzzle.scene, incident.grade.look_ahead)
-  deduce(scene, look_ahead, none, opening) is some(deduction)
-    and deduction.route == incident.puzzle.answer
-    and deduction.look_ahead == look_ahead
-    and deduce(scene, look_ahead, incident.cake, opening)?.look_ahead == look_ahead
-}
-
-// The grade has to be true whether or not the solver knows that a swing just missed the cake.
-fn keeps_the_grade(incident: Incident, opening: [Swing]) -> Bool {
-  needs_grades_look(incident, opening, none) and needs_grades_look(incident, opening, incident.cake)
-}
-
-fn needs_grades_look(incident: Incident, opening: [Swing], near_miss: Square?) -> Bool {
-  look_ahead = incident.grade.look_ahead
-  deduce(incident.puzzle.scene, look_ahead, near_miss, opening)?.look_ahead == look_ahead
 }

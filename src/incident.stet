@@ -2,9 +2,8 @@
 import random { Rng }
 import ./artwork { Lean }
 import ./furniture { Thing }
-import ./generator { Grade, narrowest_escape_first }
+import ./generator { Grade, is_graded_truly, narrowest_escape_first }
 import ./puzzle { Puzzle }
-import ./reasoning { deduce }
 import ./scene { Clue, Fate }
 import ./sofa { Square, Swing }
 
@@ -17,7 +16,7 @@ pub data Incident {
   puzzle: Puzzle,
   cake: Square,
   exhibits: List<Exhibit>,
-}
+} where puzzle.answer.any(swing => swing.just_misses(cake))
 
 // The same grade and number always give the same incident.
 pub fn Incident.new(grade: Grade, number: Int) -> Incident {
@@ -34,19 +33,13 @@ pub fn Incident.new(grade: Grade, number: Int) -> Incident {
 
   // The grade is the look-ahead that I need, whether or not I know that a swing just missed the
   // cake.
-  claim is_graded_truly(result, none) and is_graded_truly(result, result.cake)
+  claim is_graded_truly(result.grade, result.puzzle, result.cake, [])
 
   var rng = random.stream(number, Int(grade))
   puzzle = generator.generate(grade, edit rng)
   standing = narrowest_escape_first(puzzle)
   exhibits = furnish(puzzle.scene.squares(:fallen), standing, edit rng)
   Incident { grade, number, puzzle, cake: standing[0], exhibits }
-}
-
-spec fn is_graded_truly(incident: Incident, near_miss: Square?) -> Bool {
-  deduce(incident.puzzle.scene, incident.grade.look_ahead, near_miss) is some(deduction)
-    and deduction.route == incident.puzzle.answer
-    and deduction.look_ahead == incident.grade.look_ahead
 }
 
 // The melon stall and the policeman always fall, and the wedding cake gets the first standing
