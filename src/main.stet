@@ -1,16 +1,13 @@
 import cli
 import io
-import random
 import system
-import ./answer_page { answer_page }
 import ./generator { Grade }
-import ./head_start { SwingCount, head_start }
-import ./hint_page { hint_page }
+import ./head_start { SwingCount }
 import ./hint_words { help_lines }
-import ./hints { Amount, help, paper_nudges }
+import ./hints { Amount, help }
 import ./incident { Incident }
+import ./printout { PageFile, Printout }
 import ./puzzle_page { puzzle_page }
-import ./report { Report }
 import ./workings { NotASwing, Workings, has_ends }
 
 // This is as many digits as the masthead has room for.
@@ -83,50 +80,34 @@ fn write_case(folder: Folder, incident: Incident, most_swings: SwingCount?, want
     has_ends(incident.puzzle.answer, drawn, []) and drawn.size <= (most_swings else 0)
   }
 
-  var rng = random.new(incident.number)
-  report = Report.on(incident, edit rng)
-  opening = most_swings.map(most => head_start(incident, most)) else []
-  sheet = puzzle_page(
-    incident.grade, incident.number, incident.puzzle.scene, incident.exhibits, opening,
-  ).svg(edit rng)
-  answer = answer_page(incident, report).svg(edit rng)
-  name = "sofa-{incident.grade.name}-{incident.number}"
-  sheet_name = if most_swings is none { "{name}.svg" } else { "{name}-head-start.svg" }
-  (answer_name, hints_name) = ("{name}-answer.svg", "{name}-hints.svg")
+  printout = Printout.of(incident, most_swings, wants_hints)
 
   // The sheet goes last, so that a run that's cut short never leaves it without the other pages.
-  // The names come after that, since printing to a closed pipe ends the program.
   io.make_folders(folder.path)
-  folder.save(answer_name, answer)
-  if wants_hints {
-    hints = hint_page(incident.grade, incident.number, paper_nudges(incident)).svg(edit rng)
-    folder.save(hints_name, hints)
-  }
+  for page in printout.companions { folder.save(page) }
+  folder.save(printout.sheet)
 
-  folder.save(sheet_name, sheet)
-  if most_swings is some(most) and opening.size < most {
-    io.print_error(
-      "sofa: drew {opening.size} of {most} swings, since more would make the puzzle easier than its grade"
-    )
-  }
-
-  for page in [sheet_name, answer_name] { folder.print_name(page) }
-  if wants_hints { folder.print_name(hints_name) }
+  // The names come after all else, since printing to a closed pipe ends the program.
+  if printout.warning is some(warning) { io.print_error("sofa: {warning}") }
+  folder.print_name(printout.sheet)
+  for page in printout.companions { folder.print_name(page) }
 }
 
 // Where the pages go. A Path's own text drops any /./, so names are made from what was typed.
 type Folder { path: Path, typed: Text }
 
-fn Folder.name_of(self, page: Str) -> Text { "{@typed.trim_end_chars("/")}/{page}" }
+fn Folder.name_of(self, page: PageFile) -> Text { "{@typed.trim_end_chars("/")}/{page.name}" }
 
-fn Folder.save(self, page: Str, svg: Str) {
-  path: Path = "{@path}/{page}"
-  io.save(path, svg) catch e {
+fn Folder.save(self, page: PageFile) {
+  path: Path = "{@path}/{page.name}"
+  io.save(path, page.svg) catch e {
+    // The error has the Path's own text, such as club//NAME for `--out club/`. It should call the
+    // page what a successful run would have.
     fail io.Error { ..e, path: e.path.replace(path.display(), @name_of(page)) }
   }
 }
 
 // A name that isn't UTF-8 has escapes in its text, so this prints the system's own bytes.
-fn Folder.print_name(self, page: Str) {
+fn Folder.print_name(self, page: PageFile) {
   Stdout.write(concat([system.raw_path(@name_of(page)).bytes(), "\n"]))
 }
