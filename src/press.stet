@@ -34,6 +34,18 @@ pub type Shape =
   | dashes(Figure, width: F64)
   | words(Text, baseline: Point, Font)
 
+// Words that have the middle of their capitals on this point, in place of their baseline.
+pub fn centered_words(text: Str, middle: Point, font: Font) -> Shape {
+  :words(text, middle.plus(font.middle_to_baseline()), font)
+}
+
+// This is Helvetica's, as a share of the font's size.
+const capital_height = 0.72
+
+fn Font.middle_to_baseline(self) -> Point {
+  point(0.0, capital_height / 2.0 * @size).rotated(F64(@degrees))
+}
+
 // An opaque mark hides what's under it, in either ink. Any other is overprinted.
 pub data Mark { ink: Ink, coverage: Coverage, shape: Shape, is_opaque: Bool }
 
@@ -55,6 +67,17 @@ pub fn Page.clear(edit self, take shape: Shape) { @cover(:blue, shape, 0.0) }
 // Prints in one ink, with nothing showing through.
 pub fn Page.cover(edit self, ink: Ink, take shape: Shape, coverage: Coverage = 1.0) {
   @marks.push(Mark { ink, coverage, shape, is_opaque: true })
+}
+
+// Any words that `draw` prints are set this many times as large, each about its own middle.
+pub fn Page.with_type_scaled(edit self, scale: F64, draw: fn(edit Page)) {
+  first = @marks.size
+  draw(edit self)
+  for edit mark in @marks[first..] {
+    :words(text, baseline, font) = mark.shape else continue
+    middle = baseline.minus(font.middle_to_baseline())
+    mark.shape = centered_words(text, middle, Font { ..font, size: font.size * scale })
+  }
 }
 
 // The marks keep their order, and aren't gathered into a layer for each ink, since one layer's bare

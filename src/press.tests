@@ -71,6 +71,22 @@ test "words keep their place, their ink and their alignment, and white ones come
   expect blue.contains("class='blue'") and letter.contains("fill='#005cb0' fill-opacity='1'>B<")
 }
 
+test "scaled type keeps its middle, and the marks around it are left alone" {
+  font = Font { face: :bold, size: 4.0, alignment: :middle, degrees: each(0, -90) }
+  (middle, box) = (point(10.0, 20.0), rectangle(point(5.0, 5.0), 2.0, 2.0))
+  var page = Page(""), expected = Page("")
+  page.print(:blue, centered_words("A", middle, font))
+  page.with_type_scaled(1.5, (edit scaled) => {
+    scaled.print(:pink, :fill(box))
+    scaled.cover(:pink, centered_words("B", middle, font), 0.0)
+  })
+
+  expected.print(:blue, centered_words("A", middle, font))
+  expected.print(:pink, :fill(box))
+  expected.cover(:pink, centered_words("B", middle, Font { ..font, size: 6.0 }), 0.0)
+  expect printed_marks(page) == printed_marks(expected)
+}
+
 test "the picture is the whole page, at full size" {
   svg = printed(Page(""))
   expect svg.contains(`width="210mm" height="279mm"`) and svg.contains(`viewBox="0 0 210 279"`)

@@ -22,6 +22,11 @@ const story = "The sofa has arrived, and downtown would like an explanation. Two
   + "Pinkerton (P) and Bluett (B), carried it between them from START to END. Work out every swing, "
   + "and pencil in both of their tracks."
 
+// The map is as large as the rules below it leave room for. Its squares are then a little small
+// for the words that go on them, so those are set larger than on the other maps.
+const map_width = 157.0
+const map_type_scale = 1.06
+
 pub fn puzzle_page(
   grade: Grade,
   number: Int,
@@ -36,11 +41,14 @@ pub fn puzzle_page(
     size: 3.4,
   })
 
-  grid = Grid { corner: point(26.5, 47.0), width: 157.0, size: scene.size, type_scale: 1.06 }
+  grid = Grid { corner: point(26.5, 47.0), width: map_width, size: scene.size }
   draw_map(edit page, grid, scene, exhibits)
-  draw_opening(edit page, grid, scene.start, head_start, exhibits)
-  draw_riders(edit page, grid, scene)
-  label_ends(edit page, grid, scene)
+  page.with_type_scaled(map_type_scale, (edit map) => {
+    draw_opening(edit map, grid, scene.start, head_start, exhibits)
+    draw_riders(edit map, grid, scene)
+    label_ends(edit map, grid, scene)
+  })
+
   if not head_start.is_empty() { announce_head_start(edit page, head_start.size) }
   draw_sample_swing(edit page)
   write_rules(edit page, grade, scene)

@@ -75,25 +75,45 @@ test "the sheet names every way of ruling out a turn that solving it at its grad
   }
 }
 
-test "the sheet's type keeps its size, on the map and off it" {
-  grade = each(Grade.all)
-  page = sheet_for(Incident(grade, 1), 1)
+// The least sizes are in millimeters. A word on the map goes with the size of a square, so its
+// least is for a map of one square, and is divided by the number of squares across.
+const least_map_width = 149.4
+const least_prose_size = 3.2
+
+table MapWord       | least_size: F64 {
+  swing_number      | 46.4
+  initial_at_start  | 42.5
+  initial_at_finish | 53.7
+  start_or_end      | 39.8
+}
+
+fn kind_of_word(text: Str, square: Square, scene: Scene) -> MapWord {
+  match text {
+    "START" | "END" => :start_or_end
+    "P" | "B" => if scene.start.covers(square) { :initial_at_start } else { :initial_at_finish }
+    else => :swing_number
+  }
+}
+
+test "the sheet's map and its type are large enough, on the map and off it" {
+  incident = Incident(each(Grade.all), 1)
+  page = sheet_for(incident, 1)
   map = maps_on(page)[0]
-  expect map.frame.extent().x >= 0.9 * 166.0
-  var on_map = List<F64>()
+  expect map.frame.extent().x >= least_map_width
+  var on_map = List<Text>()
   for mark in page.marks {
     :words(text, baseline, font) = mark.shape else continue
     if map.holds(baseline) {
-      on_map.push(font.size * F64(map.size))
+      (x, y) = map.cell_at(baseline)
+      kind = kind_of_word(text, Square { x, y }, incident.puzzle.scene)
+      expect font.size * F64(map.size) >= kind.least_size
+      on_map.push(text)
     } else if baseline.y > map.frame.high.y and text.size > 30 {
-      expect font.size >= 3.2
+      expect font.size >= least_prose_size
     }
   }
 
-  // The swing's number, the four wheels' initials, START and END, in millimeters times squares.
-  least = [46.4, 42.5, 42.5, 53.7, 53.7, 39.8, 39.8]
-  expect on_map.size == least.size
-  for i, size in on_map { expect size >= least[i] }
+  expect on_map.sorted().join(" ") == "1 B B END P P START"
 }
 
 test "the key shows a burst over FALLEN, and a line of ground over STANDING" {

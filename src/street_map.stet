@@ -2,7 +2,7 @@
 import ./artwork { Cell, draw_thing }
 import ./figure { Figure, Placement, Point, circle, point, polyline, rectangle }
 import ./incident { Exhibit }
-import ./press { Font, Ink, Page }
+import ./press { Font, Ink, Page, centered_words }
 import ./scene { Scene, is_possible_trip }
 import ./sofa { MapSize, Sofa, Square, Swing, all_squares, column_name }
 
@@ -39,8 +39,8 @@ proof fn swing_keeps_its_rider(swing: Swing, start: Sofa, size: MapSize) {
   claim rider_on(swing.anchor, start) != rider_on(swing.from, start)
 }
 
-// Where a map is on the page. The words on it are in proportion to its squares, times `type_scale`.
-pub data Grid { corner: Point, width: F64, size: MapSize, type_scale: F64 = 1.0 }
+// Where a map is on the page. The words on it are in proportion to its squares.
+pub data Grid { corner: Point, width: F64, size: MapSize }
 
 pub fn Grid.pitch(self) -> F64 { @width / F64(@size) }
 
@@ -82,12 +82,12 @@ pub fn label_ends(edit page: Page, grid: Grid, scene: Scene) {
 // The riders stand at the start, and a wheel shows where each of them ended up.
 pub fn draw_riders(edit page: Page, grid: Grid, scene: Scene) {
   for square in [scene.start.swinger, scene.start.anchor] {
-    draw_rider(edit page, rider_on(square, scene.start), grid.cell(square), grid.type_scale)
+    draw_rider(edit page, rider_on(square, scene.start), grid.cell(square))
   }
 
   for square in [scene.finish.swinger, scene.finish.anchor] {
     rider = rider_on(square, scene.start)
-    draw_wheel(edit page, rider, grid.center(square), 0.24 * grid.pitch(), grid.type_scale)
+    draw_wheel(edit page, rider, grid.center(square), 0.24 * grid.pitch())
   }
 }
 
@@ -164,9 +164,8 @@ pub fn label_seat(edit page: Page, grid: Grid, sofa: Sofa, label: Str) {
 }
 
 fn write_along(edit page: Page, grid: Grid, sofa: Sofa, label: Str, center: Point) {
-  size = 0.24 * grid.pitch() * grid.type_scale
-  font = Font { face: :bold, size, alignment: :middle, degrees: heading(sofa) }
-  page.write(label, center.plus(point(0.0, 0.36 * font.size).rotated(F64(font.degrees))), font)
+  font = Font { face: :bold, size: 0.24 * grid.pitch(), alignment: :middle, degrees: heading(sofa) }
+  page.print(:blue, centered_words(label, center, font))
 }
 
 pub fn draw_sofa(edit page: Page, grid: Grid, sofa: Sofa) {
@@ -190,19 +189,19 @@ const rider_limbs =
 
 const rider_head = Figure.parse("O50 16 9 9")
 
-pub fn draw_rider(edit page: Page, rider: Rider, cell: Cell, type_scale: F64 = 1.0) {
+pub fn draw_rider(edit page: Page, rider: Rider, cell: Cell) {
   placement = cell.placement()
   page.clear(:line(rider_limbs.placed(placement), 0.15 * cell.width))
   page.clear(:line(rider_head.placed(placement), 0.08 * cell.width))
   page.cover(rider.ink, :line(rider_limbs.placed(placement), 0.07 * cell.width))
   page.cover(rider.ink, :fill(rider_head.placed(placement)))
-  draw_wheel(edit page, rider, placement.apply(point(50.0, 72.0)), 0.19 * cell.width, type_scale)
+  draw_wheel(edit page, rider, placement.apply(point(50.0, 72.0)), 0.19 * cell.width)
 }
 
 // The initial tells the riders apart on a page that's printed in gray.
-fn draw_wheel(edit page: Page, rider: Rider, hub: Point, radius: F64, type_scale: F64) {
+fn draw_wheel(edit page: Page, rider: Rider, hub: Point, radius: F64) {
   page.clear(:fill(circle(hub, radius)))
   page.cover(rider.ink, :line(circle(hub, radius), 0.3 * radius))
-  font = Font { face: :bold, size: 1.35 * radius * type_scale, alignment: :middle }
-  page.print(rider.ink, :words(rider.initial, hub.plus(point(0.0, 0.36 * font.size)), font))
+  font = Font { face: :bold, size: 1.35 * radius, alignment: :middle }
+  page.print(rider.ink, centered_words(rider.initial, hub, font))
 }

@@ -2,7 +2,7 @@
 import ./artwork { draw_wreck }
 import ./figure { Figure, Point, circle, point, polygon, quarter_circle, rectangle }
 import ./incident { Exhibit }
-import ./press { Font, Page }
+import ./press { Font, Page, centered_words }
 import ./scene { fate_of }
 import ./sofa { Sofa, Swing, all_squares }
 import ./street_map { Grid, Rider, rider_on }
@@ -75,9 +75,9 @@ fn number_swings(edit page: Page, grid: Grid, start: Sofa, route: [Swing]) {
     page.cover(ink, :fill(circle(grid.center(swing.to), 0.1 * grid.pitch())))
 
     middle = on_arc(grid, swing, 45.0)
-    font = Font { face: :bold, size: 0.28 * grid.pitch() * grid.type_scale, alignment: :middle }
+    font = Font { face: :bold, size: 0.28 * grid.pitch(), alignment: :middle }
     page.cover(ink, :fill(circle(middle, 0.22 * grid.pitch())))
-    page.cover(ink, :words("{i + 1}", middle.plus(point(0.0, 0.36 * font.size)), font), 0.0)
+    page.cover(ink, centered_words("{i + 1}", middle, font), 0.0)
   }
 }
 
