@@ -5,11 +5,11 @@ import ./furniture { Thing }
 import ./generator { Grade }
 import ./hint_words { nudge_line }
 import ./hints { Nudge }
-import ./layout { draw_masthead, margin, text_width, width_of, write_paragraph }
+import ./layout { caption, draw_masthead, margin, text_width, width_of, write_paragraph }
 import ./press { Font, Page }
 import ./sofa { Square, Swing }
-import ./street_map { Grid, draw_rider, draw_sofa, draw_streets, label_seat }
-import ./tracks { draw_track }
+import ./street_map { Grid, draw_streets }
+import ./tracks { draw_lone_swing }
 
 const heading = "Hints for the Stuck"
 const prose = Font { face: :plain, size: 3.2 }
@@ -74,18 +74,8 @@ fn draw_cut_off(edit page: Page, grid: Grid) {
 
   draw_streets(edit page, grid, square => square != hydrant and not swing.before().covers(square))
   draw_thing(edit page, Thing.hydrant.drawing(), :fallen, :right, grid.cell(hydrant))
-  draw_sofa(edit page, grid, swing.before())
-  draw_track(edit page, grid, swing, :pinkerton)
-  draw_rider(edit page, :pinkerton, grid.cell(swing.from))
-  draw_rider(edit page, :bluett, grid.cell(swing.anchor))
-  label_seat(edit page, grid, swing.before(), "SOFA")
-
-  below = grid.corner.plus(point(grid.width / 2.0, grid.width + 4.0))
-  page.write("A cut-off. This is not your map.", below, Font {
-    face: :bold,
-    size: 2.9,
-    alignment: :middle,
-  })
+  draw_lone_swing(edit page, grid, swing, :after_the_riders)
+  page.write("A cut-off. This is not your map.", grid.below(4.0), caption)
 }
 
 const last_baseline = 267.0

@@ -1,4 +1,4 @@
-// What the two pages have in common: margins, a masthead and paragraphs.
+// What the pages have in common: margins, a masthead, captions and paragraphs.
 import unicode/wrapping
 import ./figure { Point, circle, point, rectangle }
 import ./generator { Grade }
@@ -6,6 +6,7 @@ import ./press { Font, Page, page_width }
 
 pub const margin = 15.0
 pub const text_width = page_width - 2.0 * margin
+pub const caption = Font { face: :bold, size: 2.9, alignment: :middle }
 
 // The pink copy of the heading is off by more than the press would put it, as a shadow.
 pub fn draw_masthead(edit page: Page, heading: Str, grade: Grade, number: Int) {

@@ -6,15 +6,12 @@ import ./figure { point }
 import ./furniture { Thing }
 import ./generator { Grade }
 import ./incident { Exhibit }
-import ./layout { draw_masthead, margin, text_width, write_paragraph }
+import ./layout { caption, draw_masthead, margin, text_width, write_paragraph }
 import ./press { Font, Page, page_width }
 import ./scene { Fate, Scene }
 import ./sofa { Square, Swing, all_squares }
-import ./street_map {
-  Grid, draw_map, draw_rider, draw_riders, draw_sofa, draw_streets, label_ends, label_seat,
-  rider_on,
-}
-import ./tracks { draw_opening, draw_sweep, draw_track }
+import ./street_map { Grid, draw_map, draw_riders, draw_streets, label_ends, rider_on }
+import ./tracks { draw_lone_swing, draw_opening, draw_sweep }
 
 const heading = "Which Way the Sofa Went"
 
@@ -22,9 +19,14 @@ const story = "The sofa has arrived, and downtown would like an explanation. Two
   + "Pinkerton (P) and Bluett (B), carried it between them from START to END. Work out every swing, "
   + "and pencil in both of their tracks."
 
-// The map is as large as the rules below it leave room for. Its squares are then a little small
-// for the words that go on them, so those are set larger than on the other maps.
+// The map is as large as the rules below it leave room for. All that's below it is placed from its
+// bottom edge.
+const map_top = 47.0
 const map_width = 157.0
+const map_bottom = map_top + map_width
+
+// At that width the squares are a little small for the words that go on them, so those are set
+// larger than on the other maps.
 const map_type_scale = 1.06
 
 pub fn puzzle_page(
@@ -41,7 +43,12 @@ pub fn puzzle_page(
     size: 3.4,
   })
 
-  grid = Grid { corner: point(26.5, 47.0), width: map_width, size: scene.size }
+  grid = Grid {
+    corner: point((page_width - map_width) / 2.0, map_top),
+    width: map_width,
+    size: scene.size,
+  }
+
   draw_map(edit page, grid, scene, exhibits)
   page.with_type_scaled(map_type_scale, (edit map) => {
     draw_opening(edit map, grid, scene.start, head_start, exhibits)
@@ -59,7 +66,7 @@ pub fn puzzle_page(
 fn announce_head_start(edit page: Page, count: Int) {
   swings = if count == 1 { "swing is" } else { "{count} swings are" }
   font = Font { face: :bold, size: 3.2, alignment: :middle }
-  page.write("The first {swings} drawn for you.", point(page_width / 2.0, 208.3), font)
+  page.write("The first {swings} drawn for you.", point(page_width / 2.0, map_bottom + 4.3), font)
 }
 
 fn rules(grade: Grade, scene: Scene) -> List<Text> {
@@ -78,7 +85,7 @@ fn rules(grade: Grade, scene: Scene) -> List<Text> {
 }
 
 fn write_rules(edit page: Page, grade: Grade, scene: Scene) {
-  var y = 213.0
+  var y = map_bottom + 9.0
   for i, rule in rules(grade, scene) {
     page.write("{i + 1}", point(60.0, y), Font { face: :bold, size: 3.2 })
     y = write_paragraph(edit page, rule, point(64.0, y), 108.0, Font { face: :plain, size: 3.2 })
@@ -86,10 +93,8 @@ fn write_rules(edit page: Page, grade: Grade, scene: Scene) {
   }
 }
 
-const caption = Font { face: :bold, size: 2.9, alignment: :middle }
-
 fn draw_sample_swing(edit page: Page) {
-  grid = Grid { corner: point(margin, 210.5), width: 39.0, size: 3 }
+  grid = Grid { corner: point(margin, map_bottom + 6.5), width: 39.0, size: 3 }
   swing = Swing {
     from: Square { x: 2, y: 2 },
     anchor: Square { x: 0, y: 2 },
@@ -102,17 +107,13 @@ fn draw_sample_swing(edit page: Page) {
     draw_thing(edit page, Thing.wedding_cake.drawing(), :standing, :left, grid.cell(square))
   }
 
-  draw_sofa(edit page, grid, swing.before())
-  label_seat(edit page, grid, swing.before(), "SOFA")
-  draw_track(edit page, grid, swing, :pinkerton)
-  draw_rider(edit page, :pinkerton, grid.cell(swing.from))
-  draw_rider(edit page, :bluett, grid.cell(swing.anchor))
-  page.write("One swing flattens the pink.", point(margin + 19.5, 254.0), caption)
+  draw_lone_swing(edit page, grid, swing, :before_the_track)
+  page.write("One swing flattens the pink.", grid.below(4.5), caption)
 }
 
 fn draw_key(edit page: Page) {
   for fate in Fate.all {
-    center = point(186.0, 218.0 + 23.0 * F64(Int(fate)))
+    center = point(186.0, map_bottom + 14.0 + 23.0 * F64(Int(fate)))
     draw_thing(edit page, Thing.hydrant.drawing(), fate, :right, Cell { center, width: 17.0 })
     page.write(fate.name.upper_ascii(), center.plus(point(0.0, 11.5)), caption)
   }

@@ -50,6 +50,9 @@ pub fn Grid.center(self, square: Square) -> Point {
 
 pub fn Grid.cell(self, square: Square) -> Cell { Cell { center: @center(square), width: @pitch() } }
 
+// The point that's this far under the middle of the bottom edge.
+pub fn Grid.below(self, gap: F64) -> Point { @corner.plus(point(@width / 2.0, @width + gap)) }
+
 pub fn draw_map(edit page: Page, grid: Grid, scene: Scene, exhibits: [Exhibit]) {
   draw_streets(edit page, grid, square => {
     not scene.start.covers(square)

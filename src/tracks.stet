@@ -5,7 +5,7 @@ import ./incident { Exhibit }
 import ./press { Font, Page, centered_words }
 import ./scene { fate_of }
 import ./sofa { Sofa, Swing, all_squares }
-import ./street_map { Grid, Rider, rider_on }
+import ./street_map { Grid, Rider, draw_rider, draw_sofa, label_seat, rider_on }
 
 // Tints the squares that the swing flattens.
 pub fn draw_sweep(edit page: Page, grid: Grid, swing: Swing) {
@@ -81,10 +81,20 @@ fn number_swings(edit page: Page, grid: Grid, start: Sofa, route: [Swing]) {
   }
 }
 
-// The wheel's path in a picture of one swing, with an arrowhead, in the rider's own ink.
-pub fn draw_track(edit page: Page, grid: Grid, swing: Swing, rider: Rider) {
-  draw_path(edit page, grid, swing, rider, :bold)
-  draw_arrowhead(edit page, grid, swing, rider, :bold)
+// When the sofa's label is printed. The sheet and the hint page differ, and either order would do,
+// but changing one would change the bytes of every such page.
+pub type LabelOrder = before_the_track | after_the_riders
+
+// A picture of one swing, by Pinkerton: the sofa, a bold track with its arrowhead, and both riders.
+pub fn draw_lone_swing(edit page: Page, grid: Grid, swing: Swing, label_order: LabelOrder) {
+  sofa = swing.before()
+  draw_sofa(edit page, grid, sofa)
+  if label_order == :before_the_track { label_seat(edit page, grid, sofa, "SOFA") }
+  draw_path(edit page, grid, swing, :pinkerton, :bold)
+  draw_arrowhead(edit page, grid, swing, :pinkerton, :bold)
+  draw_rider(edit page, :pinkerton, grid.cell(swing.from))
+  draw_rider(edit page, :bluett, grid.cell(swing.anchor))
+  if label_order == :after_the_riders { label_seat(edit page, grid, sofa, "SOFA") }
 }
 
 fn draw_path(edit page: Page, grid: Grid, swing: Swing, rider: Rider, weight: Weight) {
