@@ -6,7 +6,8 @@ import ./layout { draw_masthead, margin, text_width, write_paragraph }
 import ./press { Font, Page }
 import ./puzzle { Puzzle }
 import ./report { Report }
-import ./street_map { Grid, Rider, draw_map, draw_rider, draw_riders, label_ends, rider_on }
+import ./rider { Rider, rider_on }
+import ./street_map { Grid, draw_map, draw_rider, draw_riders, ink_of, label_ends }
 import ./tracks { draw_route }
 
 const heading = "Accident Report"
@@ -32,17 +33,16 @@ fn list_stops(edit page: Page, rider: Rider, puzzle: Puzzle) {
   x = 170.5 + 17.0 * F64(Int(rider))
   draw_rider(edit page, rider, Cell { center: point(x, 42.0), width: 15.0 })
   name_font = Font { face: :bold, size: 3.1, alignment: :middle }
-  page.print(rider.ink, :words(rider.title, point(x, 54.0), name_font))
+  page.print(ink_of(rider), :words(rider.title, point(x, 54.0), name_font))
   for i, swing in puzzle.answer {
     if rider_on(swing.from, puzzle.scene.start) != rider { continue }
     y = 60.5 + 3.55 * F64(i)
-    page.print(rider.ink, :words("{i + 1}", point(x - 1.5, y), Font {
-      face: :plain,
-      size: 3.1,
-      alignment: :end,
-    }))
+    page.print(
+      ink_of(rider),
+      :words("{i + 1}", point(x - 1.5, y), Font { face: :plain, size: 3.1, alignment: :end }),
+    )
 
-    page.print(rider.ink, :words(swing.to.name(), point(x, y), Font { face: :bold, size: 3.1 }))
+    page.print(ink_of(rider), :words(swing.to.name(), point(x, y), Font { face: :bold, size: 3.1 }))
   }
 }
 

@@ -2,9 +2,9 @@
 import ./generator { Grade }
 import ./incident { Incident }
 import ./reasoning { Inference, infer }
+import ./rider { Rider, rider_on }
 import ./scene { Scene, obeys_the_rules }
 import ./sofa { Square, Swing }
-import ./street_map { Rider, rider_on }
 import ./workings { Direction, Mistake, Workings, has_ends, is_swing_number }
 
 pub type Amount = nudge | swing | all

@@ -8,9 +8,10 @@ import ./generator { Grade }
 import ./incident { Exhibit }
 import ./layout { caption, draw_masthead, margin, text_width, write_paragraph }
 import ./press { Font, Page, page_width }
+import ./rider { rider_on }
 import ./scene { Fate, Scene }
 import ./sofa { Square, Swing, all_squares }
-import ./street_map { Grid, draw_map, draw_riders, draw_streets, label_ends, rider_on }
+import ./street_map { Grid, draw_map, draw_riders, draw_streets, label_ends }
 import ./tracks { draw_lone_swing, draw_opening, draw_sweep }
 
 const heading = "Which Way the Sofa Went"

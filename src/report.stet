@@ -2,7 +2,7 @@
 import random { Rng }
 import ./furniture { Thing }
 import ./incident { Incident, casualties }
-import ./street_map { Rider, rider_on }
+import ./rider { Rider, rider_on }
 
 pub data Entry { swing_number: Int, rider: Rider, square: Text, account: Text }
 pub data Report { summary: Text, entries: List<Entry>, findings: Text }

@@ -3,40 +3,13 @@ import ./artwork { Cell, draw_thing }
 import ./figure { Figure, Placement, Point, circle, point, polyline, rectangle }
 import ./incident { Exhibit }
 import ./press { Font, Ink, Page, centered_words }
-import ./scene { Scene, is_possible_trip }
-import ./sofa { MapSize, Sofa, Square, Swing, all_squares, column_name }
+import ./rider { Rider, rider_on }
+import ./scene { Scene }
+import ./sofa { MapSize, Sofa, Square, all_squares, column_name }
 
-pub table Rider | title: Str  | initial: Str | ink: Ink {
-  pinkerton     | "Pinkerton" | "P"          | :pink
-  bluett        | "Bluett"    | "B"          | :blue
-}
-
-// Pinkerton swings first. Each swing takes a rider diagonally across a block, so the two keep to
-// alternate crossings, like bishops.
-pub fn rider_on(crossing: Square, start: Sofa) -> Rider {
-  distance = (crossing.x - start.swinger.x).abs() + (crossing.y - start.swinger.y).abs()
-  if distance % 4 == 0 { :pinkerton } else { :bluett }
-}
-
-// Telling the riders by their crossings gives Pinkerton the first swing of any trip and every other
-// one after it, and Bluett the rest.
-pub proof fn riders_take_turns(scene: Scene, route: List<Swing>, i: Size) {
-  require scene.start.is_on_a_street(scene.size) and is_possible_trip(scene, route)
-  require i < route.size
-  claim route[i].before().is_on_a_street(scene.size)
-  claim (rider_on(route[i].from, scene.start) == :pinkerton) == (i % 2 == 0)
-  claim (rider_on(route[i].to, scene.start) == :pinkerton) == (i % 2 == 0)
-  claim (rider_on(route[i].anchor, scene.start) == :bluett) == (i % 2 == 0)
-
-  if i > 0 { riders_take_turns(scene, route, i - 1) }
-  swing_keeps_its_rider(route[i], scene.start, scene.size)
-}
-
-proof fn swing_keeps_its_rider(swing: Swing, start: Sofa, size: MapSize) {
-  require start.is_on_a_street(size)
-  require swing.before().is_on_a_street(size) and swing.is_quarter_circle_on(size)
-  claim rider_on(swing.to, start) == rider_on(swing.from, start)
-  claim rider_on(swing.anchor, start) != rider_on(swing.from, start)
+pub table ink_of(rider: Rider) -> Ink {
+  :pinkerton => :pink
+  :bluett    => :blue
 }
 
 // Where a map is on the page. The words on it are in proportion to its squares.
@@ -196,15 +169,15 @@ pub fn draw_rider(edit page: Page, rider: Rider, cell: Cell) {
   placement = cell.placement()
   page.clear(:line(rider_limbs.placed(placement), 0.15 * cell.width))
   page.clear(:line(rider_head.placed(placement), 0.08 * cell.width))
-  page.cover(rider.ink, :line(rider_limbs.placed(placement), 0.07 * cell.width))
-  page.cover(rider.ink, :fill(rider_head.placed(placement)))
+  page.cover(ink_of(rider), :line(rider_limbs.placed(placement), 0.07 * cell.width))
+  page.cover(ink_of(rider), :fill(rider_head.placed(placement)))
   draw_wheel(edit page, rider, placement.apply(point(50.0, 72.0)), 0.19 * cell.width)
 }
 
 // The initial tells the riders apart on a page that's printed in gray.
 fn draw_wheel(edit page: Page, rider: Rider, hub: Point, radius: F64) {
   page.clear(:fill(circle(hub, radius)))
-  page.cover(rider.ink, :line(circle(hub, radius), 0.3 * radius))
+  page.cover(ink_of(rider), :line(circle(hub, radius), 0.3 * radius))
   font = Font { face: :bold, size: 1.35 * radius, alignment: :middle }
-  page.print(rider.ink, centered_words(rider.initial, hub, font))
+  page.print(ink_of(rider), centered_words(rider.initial, hub, font))
 }

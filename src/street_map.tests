@@ -8,18 +8,6 @@ import ./proofreading { wording }
 import ./puzzle_page { puzzle_page }
 import ./report { Report }
 
-test "the riders are told apart by their crossings, and take turns from Pinkerton on" (
-  number: u32,
-) {
-  puzzle = Incident(:easy, number).puzzle
-  for i, swing in puzzle.answer {
-    swinger: Rider = if i % 2 == 0 { :pinkerton } else { :bluett }
-    expect rider_on(swing.from, puzzle.scene.start) == swinger
-    expect rider_on(swing.to, puzzle.scene.start) == swinger
-    expect rider_on(swing.anchor, puzzle.scene.start) != swinger
-  }
-}
-
 const grid = Grid { corner: point(20.0, 40.0), width: 90.0, size: 9 }
 
 // The names of the squares that a figure reaches into, going by the printed grid.

@@ -3,9 +3,10 @@ import ./artwork { draw_wreck }
 import ./figure { Figure, Point, circle, point, polygon, quarter_circle, rectangle }
 import ./incident { Exhibit }
 import ./press { Font, Page, centered_words }
+import ./rider { Rider, rider_on }
 import ./scene { fate_of }
 import ./sofa { Sofa, Swing, all_squares }
-import ./street_map { Grid, Rider, draw_rider, draw_sofa, label_seat, rider_on }
+import ./street_map { Grid, draw_rider, draw_sofa, ink_of, label_seat }
 
 // Tints the squares that the swing flattens.
 pub fn draw_sweep(edit page: Page, grid: Grid, swing: Swing) {
@@ -51,7 +52,7 @@ pub fn draw_opening(
 // that the two slip together.
 fn clear_the_way(edit page: Page, grid: Grid, start: Sofa, route: [Swing]) {
   for swing in route {
-    ink = rider_on(swing.from, start).ink
+    ink = ink_of(rider_on(swing.from, start))
     page.cover(ink, :line(arc(grid, swing), 2.0 * Weight.fine.width * grid.pitch()), 0.0)
   }
 }
@@ -71,7 +72,7 @@ fn ink_swings(edit page: Page, grid: Grid, start: Sofa, route: [Swing]) {
 // Each swing gets a dot where it lands, and its number halfway along.
 fn number_swings(edit page: Page, grid: Grid, start: Sofa, route: [Swing]) {
   for i, swing in route {
-    ink = rider_on(swing.from, start).ink
+    ink = ink_of(rider_on(swing.from, start))
     page.cover(ink, :fill(circle(grid.center(swing.to), 0.1 * grid.pitch())))
 
     middle = on_arc(grid, swing, 45.0)
@@ -98,7 +99,7 @@ pub fn draw_lone_swing(edit page: Page, grid: Grid, swing: Swing, label_order: L
 }
 
 fn draw_path(edit page: Page, grid: Grid, swing: Swing, rider: Rider, weight: Weight) {
-  page.cover(rider.ink, :line(arc(grid, swing), weight.width * grid.pitch()))
+  page.cover(ink_of(rider), :line(arc(grid, swing), weight.width * grid.pitch()))
 }
 
 // The arrowhead comes just after the swing's number, since further on it would be in the middle of
@@ -110,7 +111,7 @@ fn draw_arrowhead(edit page: Page, grid: Grid, swing: Swing, rider: Rider, weigh
     on_arc(grid, swing, weight.base, reach: 1.0 + barb),
     on_arc(grid, swing, weight.base, reach: 1.0 - barb),
   ])
-  page.cover(rider.ink, :fill(arrowhead))
+  page.cover(ink_of(rider), :fill(arrowhead))
 }
 
 fn arc(grid: Grid, swing: Swing) -> Figure {
