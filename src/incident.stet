@@ -92,8 +92,8 @@ fn furnish(take fallen: List<Square>, standing: List<Square>, edit rng: Rng) -> 
     }
   }
 
-  // In reading order, so that not even the order of the SVG's elements hints at the route.
-  exhibits.sorted_by(exhibit => (exhibit.square.y, exhibit.square.x))
+  // In reading order, so that not even the order of the SVG's elements gives the route away.
+  exhibits.sorted_by(exhibit => exhibit.square.reading_order())
 }
 
 spec fn shows(exhibits: [Exhibit], square: Square, fate: Fate) -> Bool {

@@ -56,43 +56,6 @@ pub fn infer(scene: Scene, workings: Workings, max_look_ahead: Int) -> Inference
   Inference { direction, swing, look_ahead, reasons }
 }
 
-// The pencil of someone who has drawn these swings from each end.
-fn Pencil.of(scene: Scene, streets: Streets, outward: [Swing], homeward: [Swing]) -> Pencil {
-  proved require streets.is_map_of(scene) and streets.leaving.size == scene.size * scene.size
-  proved require scene.finish.is_on_a_street(scene.size)
-  claim result.has_both_ends() and result.follows(scene, streets, outward, homeward)
-
-  var pencil = Pencil.new(scene, streets)
-  proof blank_follows(scene, streets, pencil)
-  for at, swing in outward {
-    invariant pencil.has_both_ends() and pencil.follows(scene, streets, outward[..at], [])
-
-    spec earlier = pencil
-    pencil.draw(streets.move_for(swing), :forward)
-    proof drawing_follows(scene, streets, earlier, pencil, outward[..at], [], swing, :forward)
-  }
-
-  for at, swing in homeward {
-    // All of the outward swings are drawn by now.
-    invariant pencil.has_both_ends() and pencil.follows(scene, streets, outward, homeward[..at])
-
-    spec earlier = pencil
-    pencil.draw(streets.move_for(swing), :backward)
-    proof drawing_follows(
-      scene,
-      streets,
-      earlier,
-      pencil,
-      outward,
-      homeward[..at],
-      swing,
-      :backward,
-    )
-  }
-
-  pencil
-}
-
 // Spells out why a look of this many swings rules out the last swing of the line. The ones before
 // it are penciled in already. This makes the same tests as `is_plausible`, in the same order.
 fn Pencil.reasons_against(
@@ -160,9 +123,3 @@ fn Pencil.unexplained(self, streets: Streets) -> List<(Square, Size)> {
 
   found.sorted_by(((square, _)) => square.reading_order())
 }
-
-fn Streets.move_for(self, swing: Swing) -> read Move {
-  @moves[@index_of(swing) else panic("the swing spares what's standing")]
-}
-
-fn Streets.index_of(self, swing: Swing) -> Size? { @moves.find_where(move => move.swing == swing) }

@@ -223,6 +223,12 @@ fn Streets.moves_from(self, place: Place, direction: Direction) -> [Size] {
   if direction == :forward { @leaving[place] } else { @arriving[place] }
 }
 
+fn Streets.move_for(self, swing: Swing) -> read Move {
+  @moves[@index_of(swing) else panic("the swing spares what's standing")]
+}
+
+fn Streets.index_of(self, swing: Swing) -> Size? { @moves.find_where(move => move.swing == swing) }
+
 // The route so far: forward from the start to `head`, and backward from the finish to `tail`.
 type Pencil { head: Place, tail: Place, is_used: List<Bool>, hit_counts: List<Size> }
 
@@ -233,6 +239,43 @@ fn Pencil.new(scene: Scene, streets: Streets) -> Pencil {
   tail = place_of(scene.finish, scene)
   is_used = List.filled_by(streets.leaving.size, place => place == head or place == tail)
   Pencil { head, tail, is_used, hit_counts: List.filled(streets.hitting.size, 0) }
+}
+
+// The pencil of someone who has drawn these swings from each end.
+fn Pencil.of(scene: Scene, streets: Streets, outward: [Swing], homeward: [Swing]) -> Pencil {
+  proved require streets.is_map_of(scene) and streets.leaving.size == scene.size * scene.size
+  proved require scene.finish.is_on_a_street(scene.size)
+  claim result.has_both_ends() and result.follows(scene, streets, outward, homeward)
+
+  var pencil = Pencil.new(scene, streets)
+  proof blank_follows(scene, streets, pencil)
+  for at, swing in outward {
+    invariant pencil.has_both_ends() and pencil.follows(scene, streets, outward[..at], [])
+
+    spec earlier = pencil
+    pencil.draw(streets.move_for(swing), :forward)
+    proof drawing_follows(scene, streets, earlier, pencil, outward[..at], [], swing, :forward)
+  }
+
+  for at, swing in homeward {
+    // All of the outward swings are drawn by now.
+    invariant pencil.has_both_ends() and pencil.follows(scene, streets, outward, homeward[..at])
+
+    spec earlier = pencil
+    pencil.draw(streets.move_for(swing), :backward)
+    proof drawing_follows(
+      scene,
+      streets,
+      earlier,
+      pencil,
+      outward,
+      homeward[..at],
+      swing,
+      :backward,
+    )
+  }
+
+  pencil
 }
 
 fn Pencil.is_joined(self) -> Bool { @head == @tail }
