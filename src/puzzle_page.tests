@@ -5,15 +5,12 @@ import ./hints { help }
 import ./incident { Incident }
 import ./map_reading { areas, arrowheads, bounds_of, distance, lettering, maps_on, sightings }
 import ./overprinting { buried_arrowheads, buried_things, buried_wrecks, illegible }
-import ./press { Ink, Mark }
+import ./press { Mark }
 import ./proofreading { overflowing, wording }
 import ./reasoning { Grief }
+import ./sample_pages { sheet_for, without_things }
+import ./track_checking { expect_numbered_tracks_with_arrows }
 import ./workings { Workings }
-
-fn sheet_for(incident: Incident, swings_drawn: Int = 0) -> Page {
-  opening = incident.puzzle.answer[..swings_drawn]
-  puzzle_page(incident.grade, incident.number, incident.puzzle.scene, incident.exhibits, opening)
-}
 
 test "the sheet gives its grade's look-ahead and who swung last, and fits the paper" {
   grade = each(Grade.all)
@@ -214,23 +211,8 @@ test "a sheet says how many swings are drawn, and a plain one says nothing of it
 test "a head start has each of its swings in its rider's ink, with its number and its arrow" {
   incident = Incident(each(Grade.all), 1)
   count = each(1..=6)
-
-  // Some things have triangles in them, so leave them out.
-  page = sheet_for(Incident { ..incident, exhibits: [] }, count)
-  map = maps_on(page)[0]
-  numbers = lettering(page).filter(word => map.holds(word.at) and word.text.to_int() is not none)
-  expect numbers.size == count and Ink.all.sum(ink => map.tracks(page, ink).size) == count
-  expect Ink.all.sum(ink => arrowheads(page, ink).count(arrow => map.holds(arrow.tip))) == count
-
-  for i, swing in incident.puzzle.answer[..count] {
-    ink: Ink = if i % 2 == 0 { :pink } else { :blue }
-    track = map.tracks(page, ink)[i / 2]
-    expect map.name_at(track.from) == swing.from.name() and map.name_at(track.to) == swing.to.name()
-    anchor = map.find(swing.anchor.name())
-    expect arrowheads(page, ink).count(arrowhead => arrowhead.follows(track, anchor)) == 1
-    expect numbers[i].text == "{i + 1}" and numbers[i].ink == ink and numbers[i].is_white
-    expect distance(numbers[i].at, track.middle) < 1.0
-  }
+  page = sheet_for(without_things(incident), count)
+  expect_numbered_tracks_with_arrows(page, incident.puzzle.answer[..count])
 }
 
 test "a head start adds one sentence to the plain sheet, and marks only where its swings went" {
@@ -281,5 +263,5 @@ test "a head start leaves most of each fallen thing's drawing, and all of its ar
   set_time_limit(120s)
   incident = Incident(grade, number)
   expect buried_wrecks(sheet_for(incident, 6), sheet_for(incident)) == []
-  expect buried_arrowheads(sheet_for(Incident { ..incident, exhibits: [] }, 6)) == []
+  expect buried_arrowheads(sheet_for(without_things(incident), 6)) == []
 }

@@ -1,13 +1,12 @@
-import random
 import ./generator { Grade }
+import ./sample_pages { report_for }
 import ./sketches
 
 test "the report names each casualty once, in order, with the rider who was swinging" (
   number: u32,
 ) {
   incident = Incident(:easy, number)
-  var rng = random.new(number)
-  report = Report.on(incident, edit rng)
+  report = report_for(incident)
 
   // Replay the trip, knocking things over as it goes.
   var upright = copy incident.exhibits, next = 0
@@ -72,9 +71,8 @@ test "a case keeps its route, its things and its report" {
   )
 
   incident = Incident(grade, number)
-  var rng = random.new(number)
   expect incident.puzzle.answer == sketches.route(stops)
   expect incident.exhibits.map(shown => "{shown.square.name()} {shown.thing.name}").join(" ")
     == things
-  expect Report.on(incident, edit rng).findings.ends_with(findings)
+  expect report_for(incident).findings.ends_with(findings)
 }

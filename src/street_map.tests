@@ -1,12 +1,9 @@
-import random
-import ./answer_page { answer_page }
 import ./generator { Grade }
 import ./incident { Incident }
 import ./map_reading { areas, bounds_of, maps_on, sightings }
 import ./overprinting { broken_tracks, buried_arrowheads, buried_bursts, buried_things, illegible }
 import ./proofreading { wording }
-import ./puzzle_page { puzzle_page }
-import ./report { Report }
+import ./sample_pages { answer_for, pages_with_the_map, without_things }
 
 const grid = Grid { corner: point(20.0, 40.0), width: 90.0, size: 9 }
 
@@ -33,30 +30,19 @@ test "each fallen thing has a burst in its own square, and nothing else has one"
   expect bursts.sorted() == incident.puzzle.scene.squares(:fallen).map(at => at.name()).sorted()
 }
 
-// The sheet, plain and with the longest head start, and the answer page.
-fn both_pages(incident: Incident) -> List<Page> {
-  var rng = random.new(incident.number)
-  (scene, opening) = (incident.puzzle.scene, incident.puzzle.answer[..6])
-  [
-    puzzle_page(incident.grade, incident.number, scene, incident.exhibits),
-    puzzle_page(incident.grade, incident.number, scene, incident.exhibits, opening),
-    answer_page(incident, Report.on(incident, edit rng)),
-  ]
-}
-
-test "both pages show each clue in the square that their labels name" {
+test "the sheets and the answer show each clue in the square that their labels name" {
   incident = Incident(each(Grade.all), each(1, 2))
   clues = incident.puzzle.scene.clues.map(clue => "{clue.square.name()} {clue.fate}")
-  for page in both_pages(incident) {
+  for page in pages_with_the_map(incident) {
     map = maps_on(page)[0]
     shown = sightings(page).filter(thing => map.holds(thing.at))
     expect shown.map(thing => "{map.name_at(thing.at)} {thing.fate}").sorted() == clues.sorted()
   }
 }
 
-test "both pages draw the thing that the report will name, in its own square" {
+test "the sheets and the answer draw the thing that the report will name, in its own square" {
   incident = Incident(each(Grade.all), 1)
-  for page in both_pages(incident) {
+  for page in pages_with_the_map(incident) {
     map = maps_on(page)[0]
     for exhibit in incident.exhibits {
       var alone = Page("")
@@ -73,7 +59,7 @@ fn pen_strokes(page: Page) -> List<Text> {
   })
 }
 
-test "both pages show where the sofa and each rider began and ended, and no other words" {
+test "the sheets and the answer show where the sofa and each rider began and ended, and no other words" {
   incident = Incident(each(Grade.all), each(1, 2, 3))
   route = incident.puzzle.answer
   (first, last) = (route[0], route[route.size - 1])
@@ -92,13 +78,15 @@ test "both pages show where the sofa and each rider began and ended, and no othe
     "{blue_end.name()} blue B",
   ]
 
-  for page in both_pages(incident) { expect maps_on(page)[0].words(page) == expected.sorted() }
+  for page in pages_with_the_map(incident) {
+    expect maps_on(page)[0].words(page) == expected.sorted()
+  }
 }
 
-test "both pages carry the case's number and its grade, in words and in pips" {
+test "the sheets and the answer carry the case's number and its grade, in words and in pips" {
   (grade, name, pips) =
     each((Grade.easy, "EASY", 1), (Grade.medium, "MEDIUM", 2), (Grade.fiendish, "FIENDISH", 4))
-  for page in both_pages(Incident(grade, 31)) {
+  for page in pages_with_the_map(Incident(grade, 31)) {
     expect wording(page).contains(" {name} Case 31 ")
     expect areas(page, :blue, "MCCCCZ").count(pip => bounds_of(pip).high.y < 26.0) == pips
   }
@@ -106,22 +94,17 @@ test "both pages carry the case's number and its grade, in words and in pips" {
 
 test "every word on every map is clear of all other marks" (grade: Grade, number: u32) {
   set_time_limit(120s)
-  for page in both_pages(Incident(grade, number)) { expect illegible(page) == [] }
+  for page in pages_with_the_map(Incident(grade, number)) { expect illegible(page) == [] }
 }
 
 test "no mark hides which way an arrow points" (grade: Grade, number: u32) {
   set_time_limit(120s)
-  incident = Incident(grade, number)
-  var rng = random.new(number)
-  report = Report.on(incident, edit rng)
-
-  // Some things have triangles in them, so leave them out.
-  expect buried_arrowheads(answer_page(Incident { ..incident, exhibits: [] }, report)) == []
+  expect buried_arrowheads(answer_for(without_things(Incident(grade, number)))) == []
 }
 
 test "no mark hides whether a thing has fallen" (grade: Grade, number: u32) {
   set_time_limit(120s)
-  for page in both_pages(Incident(grade, number)) {
+  for page in pages_with_the_map(Incident(grade, number)) {
     expect buried_things(page) == [] and buried_bursts(page) == []
   }
 }
@@ -129,11 +112,11 @@ test "no mark hides whether a thing has fallen" (grade: Grade, number: u32) {
 // Four tracks cross E6 in the first case, and H7 in the second.
 test "half of a burst is left where the tracks are thickest, and they're unbroken" {
   incident = each(Incident(:fiendish, 64), Incident(:easy, 14))
-  expect both_pages(incident).map(page => buried_bursts(page)) == [[], [], []]
-  expect both_pages(incident).map(page => broken_tracks(page)) == [[], [], []]
+  expect pages_with_the_map(incident).map(page => buried_bursts(page)) == [[], [], []]
+  expect pages_with_the_map(incident).map(page => broken_tracks(page)) == [[], [], []]
 }
 
 test "no track is broken where it crosses a burst" (grade: Grade, number: u32) {
   set_time_limit(120s)
-  for page in both_pages(Incident(grade, number)) { expect broken_tracks(page) == [] }
+  for page in pages_with_the_map(Incident(grade, number)) { expect broken_tracks(page) == [] }
 }

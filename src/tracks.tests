@@ -1,20 +1,14 @@
-import random
-import ./answer_page { answer_page }
 import ./artwork { Lean, draw_thing }
 import ./furniture { Thing }
 import ./incident { Incident }
 import ./map_reading { maps_on }
 import ./overprinting { buried_bursts, buried_wrecks }
-import ./report { Report }
+import ./sample_pages { answer_for }
 import ./sofa { MapSize, Square }
 import ./street_map { draw_streets }
 
 // The inks slip furthest, as a share of a square, where the squares are smallest.
-fn smallest_pitch() -> F64 {
-  incident = Incident(:fiendish, 1)
-  var rng = random.new(1)
-  maps_on(answer_page(incident, Report.on(incident, edit rng)))[0].pitch()
-}
+fn smallest_pitch() -> F64 { maps_on(answer_for(Incident(:fiendish, 1)))[0].pitch() }
 
 fn all_sofas(size: MapSize) -> List<Sofa> {
   all_squares(size)
