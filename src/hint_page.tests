@@ -1,7 +1,7 @@
 import ./hints { paper_nudges }
 import ./incident { Incident }
 import ./map_reading { arrowheads, lettering, maps_on, sightings }
-import ./overprinting { buried_things, illegible }
+import ./overprinting { illegible, things_of_unclear_fate }
 import ./press { Mark }
 import ./proofreading { overflowing, wording }
 import ./sofa { Sofa, all_squares }
@@ -70,7 +70,7 @@ test "the longest list fits the paper, with no line of words on another or on th
 
 test "nothing in the picture is covered up" {
   page = page_for(Incident(:easy, 16))
-  expect illegible(page) == [] and buried_things(page) == []
+  expect illegible(page) == [] and things_of_unclear_fate(page) == []
 }
 
 test "the picture's swing cuts off its casualty on a map of any size, and the other swing hits it" {

@@ -125,16 +125,21 @@ pub fn Arrowhead.follows(self, track: Track, anchor: Point) -> Bool {
   }) and distance(@tip, track.to) < distance(@base, track.to)
 }
 
+// A burst is a pink area with twelve points, and so 24 corners.
+pub fn is_burst(mark: Mark) -> Bool {
+  mark.ink == :pink
+    and mark.coverage > 0.0
+    and mark.shape is :fill(figure)
+    and outline(figure) == "M{"L".repeat(23)}Z"
+}
+
 pub data Sighting { fate: Fate, at: Point }
 
 // The things on a page, in the order that they're printed. A fallen one lies on a pink burst, and a
 // standing one is on a level line of ground, whose length is in proportion to its thickness.
 pub fn sightings(page: Page) -> List<Sighting> {
   page.marks.filter(mark => mark.coverage > 0.0).filter_map(mark => match mark.shape {
-    :fill(figure) if mark.ink == :pink and outline(figure) == "M{"L".repeat(23)}Z" => Sighting {
-      fate: :fallen,
-      at: bounds_of(figure).center(),
-    }
+    :fill(figure) if is_burst(mark) => Sighting { fate: :fallen, at: bounds_of(figure).center() }
     :line(figure, width)
       if outline(figure) == "ML"
         and (bounds_of(figure).extent().x / width - 72.0 / 2.8).abs() < 0.001 => Sighting {

@@ -1,8 +1,8 @@
 // Finds what shows at a spot once every mark has been printed, for tests of whether one mark hides
-// another. It ignores the inks' grain, and but for buried_bursts it takes them to be in register.
+// another. It ignores the inks' grain, and but for a burst's area it takes them to be in register.
 import ./artwork { Cell }
 import ./figure { Bounds, Figure, Point, point }
-import ./map_reading { bounds_of, distance, maps_on, outline, sightings }
+import ./map_reading { bounds_of, distance, is_burst, maps_on, outline, sightings }
 import ./press { Font, Ink, Mark, Page, max_misalignment }
 
 // The words on a page's maps that something is printed over, or that have no plain background.
@@ -61,7 +61,7 @@ pub fn buried_arrowheads(page: Page) -> List<Text> {
 
 // The names of the squares where a standing thing has a mark from another square on it, or where a
 // fallen one's burst shows fewer than a third of its twelve points.
-pub fn buried_things(page: Page) -> List<Text> {
+pub fn things_of_unclear_fate(page: Page) -> List<Text> {
   map = maps_on(page)[0]
   plates = Plates.of(page)
   sightings(page).filter(thing => map.holds(thing.at)).filter_map(thing => {
@@ -88,13 +88,13 @@ fn Plates.has_to_itself(self, cell: Cell) -> Bool {
 fn Plates.burst_points_in(self, cell: Cell) -> Int {
   spots = List.filled_by(12, i => point(0.4 * cell.width, 0.0).rotated(30.0 * F64(i)))
   spots.count(spot => {
-    @top_at(cell.center.plus(spot), :pink) is some(top) and top.is_burst()
+    @top_at(cell.center.plus(spot), :pink) is some(top) and top.is_burst
   })
 }
 
 // The names of the squares where more than half of a burst is under something other than its own
 // thing's drawing, whichever way the inks have slipped.
-pub fn buried_bursts(page: Page) -> List<Text> {
+pub fn bursts_over_half_hidden(page: Page) -> List<Text> {
   spoiled_bursts(page, (burst, drawing, later) => {
     share_taken(burst, later.filter(patch => not patch.is_one_of(drawing))) > 0.5
   })
@@ -122,7 +122,7 @@ fn spoiled_bursts(page: Page, is_spoiled: fn(Patch, [Patch], [Patch]) -> Bool) -
   var names = List<Text>()
   for i, burst in patches {
     middle = burst.bounds.center()
-    if not burst.is_burst() or not map.holds(middle) { continue }
+    if not burst.is_burst or not map.holds(middle) { continue }
     later = patches[i + 1..]
     parts =
       later.find_where(patch => not patch.stays_near(middle, map.pitch() / 2.0)) else later.size
@@ -157,12 +157,12 @@ fn share_taken(area: Patch, others: [Patch]) -> F64 {
 
 // The names of the squares where less than two thirds of what the plain page has drawn on a burst
 // is still on top.
-pub fn buried_wrecks(page: Page, plain: Page) -> List<Text> {
+pub fn drawings_over_a_third_hidden(page: Page, plain: Page) -> List<Text> {
   map = maps_on(plain)[0]
   (plates, plain_plates) = (Plates.of(page), Plates.of(plain))
   wrecks = sightings(plain).filter(thing => thing.fate == :fallen and map.holds(thing.at))
   wrecks.filter_map(wreck => {
-    burst = plain_plates.patches.first_where(patch => patch.is_burst() and patch.covers(wreck.at))
+    burst = plain_plates.patches.first_where(patch => patch.is_burst and patch.covers(wreck.at))
       else panic("it was sighted by its burst")
     var drawn = 0, shown = 0
     for i in 0..17 * 17 {
@@ -186,10 +186,9 @@ data Patch {
   runs: List<List<Point>>,
   bounds: Bounds,
   is_area: Bool,
+  is_burst: Bool,
   half_width: F64,
 }
-
-fn Patch.is_burst(self) -> Bool { @is_area and @runs[0].size == 25 }
 
 fn Patch.is_one_of(self, others: [Patch]) -> Bool { others.any(other => other.runs == @runs) }
 
@@ -238,6 +237,7 @@ fn patch_of(index: Int, mark: Mark) -> Patch? {
     runs: straightened(figure),
     bounds: bounds_of(figure),
     is_area: mark.shape is :fill(_),
+    is_burst: is_burst(mark),
     half_width,
   }
 }

@@ -4,7 +4,9 @@ import ./head_start { SwingCount }
 import ./hints { help }
 import ./incident { Incident }
 import ./map_reading { areas, arrowheads, bounds_of, distance, lettering, maps_on, sightings }
-import ./overprinting { buried_arrowheads, buried_things, buried_wrecks, illegible }
+import ./overprinting {
+  buried_arrowheads, drawings_over_a_third_hidden, illegible, things_of_unclear_fate,
+}
 import ./press { Mark }
 import ./proofreading { overflowing, wording }
 import ./reasoning { Grief }
@@ -252,8 +254,8 @@ fn points_of(mark: Mark) -> List<Point> {
 test "a clue can be read where a head start's tracks are thickest" {
   incident = each(Incident(:easy, 14), Incident(:hard, 59))
   page = sheet_for(incident, 6)
-  expect buried_wrecks(page, sheet_for(incident)) == []
-  expect buried_things(page) == [] and illegible(page) == []
+  expect drawings_over_a_third_hidden(page, sheet_for(incident)) == []
+  expect things_of_unclear_fate(page) == [] and illegible(page) == []
 }
 
 test "a head start leaves most of each fallen thing's drawing, and all of its arrows" (
@@ -262,6 +264,6 @@ test "a head start leaves most of each fallen thing's drawing, and all of its ar
 ) {
   set_time_limit(120s)
   incident = Incident(grade, number)
-  expect buried_wrecks(sheet_for(incident, 6), sheet_for(incident)) == []
+  expect drawings_over_a_third_hidden(sheet_for(incident, 6), sheet_for(incident)) == []
   expect buried_arrowheads(sheet_for(without_things(incident), 6)) == []
 }

@@ -1,7 +1,9 @@
 import ./generator { Grade }
 import ./incident { Incident }
-import ./map_reading { areas, bounds_of, maps_on, sightings }
-import ./overprinting { broken_tracks, buried_arrowheads, buried_bursts, buried_things, illegible }
+import ./map_reading { areas, bounds_of, is_burst, maps_on, sightings }
+import ./overprinting {
+  broken_tracks, buried_arrowheads, bursts_over_half_hidden, illegible, things_of_unclear_fate,
+}
 import ./proofreading { wording }
 import ./sample_pages { answer_for, pages_with_the_map, without_things }
 
@@ -16,15 +18,19 @@ fn squares_under(figure: Figure) -> Set<Text> {
   }))
 }
 
-test "each fallen thing has a burst in its own square, and nothing else has one" (number: u32) {
+const burst_tint = 0.62
+
+test "each fallen thing has a burst in its own square, and nothing else has one or its tint" (
+  number: u32,
+) {
   incident = Incident(:easy, number)
   var page = Page("")
   draw_map(edit page, grid, incident.puzzle.scene, incident.exhibits)
   var bursts = List<Text>()
   for mark in page.marks {
-    if mark.coverage == 0.62 and mark.shape is :fill(figure) {
-      bursts.extend(squares_under(figure).keys())
-    }
+    :fill(figure) = mark.shape else continue
+    if is_burst(mark) { bursts.extend(squares_under(figure).keys()) }
+    expect (mark.coverage == burst_tint) == is_burst(mark)
   }
 
   expect bursts.sorted() == incident.puzzle.scene.squares(:fallen).map(at => at.name()).sorted()
@@ -105,14 +111,14 @@ test "no mark hides which way an arrow points" (grade: Grade, number: u32) {
 test "no mark hides whether a thing has fallen" (grade: Grade, number: u32) {
   set_time_limit(120s)
   for page in pages_with_the_map(Incident(grade, number)) {
-    expect buried_things(page) == [] and buried_bursts(page) == []
+    expect things_of_unclear_fate(page) == [] and bursts_over_half_hidden(page) == []
   }
 }
 
 // Four tracks cross E6 in the first case, and H7 in the second.
 test "half of a burst is left where the tracks are thickest, and they're unbroken" {
   incident = each(Incident(:fiendish, 64), Incident(:easy, 14))
-  expect pages_with_the_map(incident).map(page => buried_bursts(page)) == [[], [], []]
+  expect pages_with_the_map(incident).map(page => bursts_over_half_hidden(page)) == [[], [], []]
   expect pages_with_the_map(incident).map(page => broken_tracks(page)) == [[], [], []]
 }
 

@@ -2,7 +2,7 @@ import ./artwork { Lean, draw_thing }
 import ./furniture { Thing }
 import ./incident { Incident }
 import ./map_reading { maps_on }
-import ./overprinting { buried_bursts, buried_wrecks }
+import ./overprinting { bursts_over_half_hidden, drawings_over_a_third_hidden }
 import ./sample_pages { answer_for }
 import ./sofa { MapSize, Square }
 import ./street_map { draw_streets }
@@ -48,7 +48,7 @@ test "half of a burst is left even with every possible swing drawn at once" {
     else => draw_opening(edit page, grid, start, swings, [exhibit])
   }
 
-  expect buried_bursts(page) == []
+  expect bursts_over_half_hidden(page) == []
 }
 
 // Every way that a trip of six swings can go on from these.
@@ -89,7 +89,7 @@ test "two thirds of any drawing is left under as many tracks as a head start can
       for _, swings in thickest {
         var page = copy plain
         draw_opening(edit page, grid, sofas[0], swings, [exhibit])
-        expect buried_wrecks(page, plain) == []
+        expect drawings_over_a_third_hidden(page, plain) == []
       }
     }
   }
