@@ -98,20 +98,27 @@ test "both pages are saved even if nobody reads their names" with scenarios {
   })
 }
 
-test "whatever stops a run, a sheet has its answer, and nothing is named until both are saved"
+test "whatever stops a run, a sheet has its other pages, and nothing is named until all are saved"
     with scenarios {
   set_time_limit(120s)
-  with_tool(() => {
-    _ = run_command("--grade easy --case 7 --out whole")
-    result = simulate(() => run_command("--grade easy --case 7"))
-    [sheet, answer] = ["sofa-easy-7.svg", "sofa-easy-7-answer.svg"].map(name => {
-      saved = read_file(name)
-      expect saved is none or saved == read_file("whole/{name}")
-      saved is not none
-    }) else panic("there are two pages")
+  (options, endings_with_sheet_first) = each(
+    ("", ".svg -answer.svg"),
+    ("--hint-page", ".svg -answer.svg -hints.svg"),
+    ("--head-start 3 --hint-page", "-head-start.svg -answer.svg -hints.svg"),
+  )
 
-    if sheet { expect answer }
-    if result.exit_code == 0 or result.stdout != "" { expect sheet and answer }
+  with_tool(() => {
+    _ = run_command("--grade easy --case 7 --out whole {options}")
+    result = simulate(() => run_command("--grade easy --case 7 {options}"))
+    are_saved = endings_with_sheet_first.words().map(ending => {
+      saved = read_file("sofa-easy-7{ending}")
+      expect saved is none or saved == read_file("whole/sofa-easy-7{ending}")
+      saved is not none
+    })
+
+    has_every_page = not are_saved.has(false)
+    if are_saved[0] { expect has_every_page }
+    if result.exit_code == 0 or result.stdout != "" { expect has_every_page }
   })
 }
 
@@ -135,82 +142,38 @@ test "--hint-page adds a third page, and changes neither of the others" with sce
   })
 }
 
-test "whatever stops a run, a sheet has the hint page that was asked for too" with scenarios {
-  set_time_limit(120s)
-  with_tool(() => {
-    _ = run_command("--grade easy --case 7 --hint-page --out whole")
-    result = simulate(() => run_command("--grade easy --case 7 --hint-page"))
-    [sheet, answer, hints] = ["", "-answer", "-hints"].map(ending => {
-      saved = read_file("sofa-easy-7{ending}.svg")
-      expect saved is none or saved == read_file("whole/sofa-easy-7{ending}.svg")
-      saved is not none
-    }) else panic("there are three pages")
-
-    if sheet { expect answer and hints }
-    if result.exit_code == 0 or result.stdout != "" { expect sheet and answer and hints }
-  })
-}
-
-test "--head-start saves its own sheet in place of the plain one, and names it first"
-    with scenarios {
-  (options, name, endings, count) = each(
-    (
-      "--grade easy --case 16 --head-start 3",
-      "./sofa-easy-16",
-      "head-start answer",
-      "3 swings are",
-    ),
-    (
-      "--case 7 --head-start 6 --out sheets",
-      "sheets/sofa-medium-7",
-      "head-start answer",
-      "6 swings are",
-    ),
-    (
-      "--grade hard --case 5 --head-start 1 --hint-page --out club",
-      "club/sofa-hard-5",
-      "head-start answer hints",
-      "swing is",
-    ),
-  )
-
-  with_tool(() => {
-    names = endings.words().map(ending => "{name}-{ending}.svg\n")
-    expect run_command(options) == CommandResult { stdout: names.join("") }
-    sheet = read_file("{name}-head-start.svg") else panic("it was written")
-    expect sheet.contains(">The first {count} drawn for you.<")
-    expect read_file("{name}.svg") is none
-  })
-}
-
 fn short_by(drawn: Int, asked: Int) -> Text {
   "sofa: drew {drawn} of {asked} swings, since more would make the puzzle easier than its grade\n"
 }
 
-test "a short head start is saved and named as usual, with a warning" with scenarios {
-  (options, name, endings, count, warning) = each(
+test "--head-start saves its own sheet in place of the plain one, names it first, and warns if it's short"
+    with scenarios {
+  (options, name, drawn, warning) = each(
+    ("--grade easy --case 16 --head-start 3", "./sofa-easy-16", "3 swings are", ""),
+    ("--case 7 --head-start 6 --out sheets", "sheets/sofa-medium-7", "6 swings are", ""),
     (
-      "--case 2 --head-start 6",
-      "./sofa-medium-2",
-      "head-start answer",
-      "3 swings are",
-      short_by(3, 6),
+      "--grade hard --case 5 --head-start 1 --hint-page --out club",
+      "club/sofa-hard-5",
+      "swing is",
+      "",
     ),
-    ("--case 9 --head-start 6", "./sofa-medium-9", "head-start answer", "swing is", short_by(1, 6)),
+    ("--case 2 --head-start 6", "./sofa-medium-2", "3 swings are", short_by(3, 6)),
+    ("--case 9 --head-start 6", "./sofa-medium-9", "swing is", short_by(1, 6)),
+    ("--case 508 --head-start 6", "./sofa-medium-508", "3 swings are", short_by(3, 6)),
     (
       "--grade hard --case 2 --head-start 5 --hint-page --out club/",
       "club/sofa-hard-2",
-      "head-start answer hints",
       "3 swings are",
       short_by(3, 5),
     ),
   )
 
+  var names = "{name}-head-start.svg\n{name}-answer.svg\n"
+  if options.contains("--hint-page") { names.add("{name}-hints.svg\n") }
   with_tool(() => {
-    names = endings.words().map(ending => "{name}-{ending}.svg\n")
-    expect run_command(options) == CommandResult { stdout: names.join(""), stderr: warning }
+    expect run_command(options) == CommandResult { stdout: names, stderr: warning }
     sheet = read_file("{name}-head-start.svg") else panic("it was written")
-    expect sheet.contains(">The first {count} drawn for you.<")
+    expect sheet.contains(">The first {drawn} drawn for you.<")
     expect read_file("{name}.svg") is none
   })
 }
@@ -278,23 +241,6 @@ test "a head start that's out of range, or with --hint, is refused by name" with
     for ending in ["", "-head-start", "-answer"] {
       expect read_file("sofa-easy-16{ending}.svg") is none
     }
-  })
-}
-
-test "whatever stops a run, a sheet with a head start has its other pages" with scenarios {
-  set_time_limit(120s)
-  with_tool(() => {
-    options = "--grade easy --case 7 --head-start 3 --hint-page"
-    _ = run_command("{options} --out whole")
-    result = simulate(() => run_command(options))
-    [sheet, answer, hints] = ["head-start", "answer", "hints"].map(ending => {
-      saved = read_file("sofa-easy-7-{ending}.svg")
-      expect saved is none or saved == read_file("whole/sofa-easy-7-{ending}.svg")
-      saved is not none
-    }) else panic("there are three pages")
-
-    if sheet { expect answer and hints }
-    if result.exit_code == 0 or result.stdout != "" { expect sheet and answer and hints }
   })
 }
 
