@@ -1,5 +1,5 @@
 // How the command finds and names the folder of --out. test/find_the_pages.py tries links.
-import server/scenarios { CommandResult, read_file, run_command }
+import server/scenarios { CommandResult, read_file, run_command, write_file }
 import ./main { with_tool }
 
 test "a folder that can't be made exits with 1" with scenarios {
@@ -18,6 +18,14 @@ test "a folder that ends in slashes is printed with one" with scenarios {
 
   with_tool(() => {
     expect run_command(options) == CommandResult { stdout: "{name}.svg\n{name}-answer.svg\n" }
+  })
+}
+
+test "the short options work, with the largest case number" with scenarios {
+  name = "club/./june/sofa-easy-999999999999"
+  with_tool(() => {
+    expect run_command("-g easy -c 999999999999 -o club/./june")
+      == CommandResult { stdout: "{name}.svg\n{name}-answer.svg\n" }
   })
 }
 
@@ -42,6 +50,17 @@ test "a page that can't be saved is named with one slash too" with scenarios {
     expect run_command("--grade easy --case 16 --out club/sofa-easy-16.svg").exit_code == 0
     expect run_command("--grade easy --case 16 --out club//")
       == CommandResult { exit_code: 1, stderr: "sofa: \"club/sofa-easy-16.svg\": it's a folder\n" }
+  })
+}
+
+test "a folder that has the sheet's name keeps its file" with scenarios {
+  with_tool(() => {
+    write_file("club/sofa-easy-16.svg/mine.txt", "Keep this.\n")
+    result = run_command("--grade easy --case 16 --out club//")
+    expect result.exit_code == 1
+      and result.stdout == ""
+      and result.stderr.contains("club/sofa-easy-16.svg")
+    expect read_file("club/sofa-easy-16.svg/mine.txt") == "Keep this.\n"
   })
 }
 

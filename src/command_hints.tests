@@ -96,6 +96,16 @@ test "a nudge starts from my swings" with scenarios {
     """)
 }
 
+test "my entries may have spaces around them, and a list may be empty" with scenarios {
+  options = `--grade easy --case 16 --hint swing --start " c9 , C7 " --end ""`
+  expect_help(options, """
+    Easy case 16
+    From END, swing 1 (Bluett): look 1 ahead.
+      The other way leaves the map.
+      So Bluett came from G7.
+    """)
+}
+
 test "a head start's swings are listed like my own" with scenarios {
   expect_help(
     "--grade easy --case 16 --hint nudge --start C9,C7,E7",
@@ -161,6 +171,7 @@ test "right lists that meet or overlap have solved the case" with scenarios {
 
 test "a list that runs past the route's end is wrong, even beside a whole one" with scenarios {
   (lists, line) = each(
+    ("--start {whole_start},G9", "From START, swing 17 (G9) is wrong."),
     ("--start {whole_start},G9 --end {whole_end}", "From START, swing 17 (G9) is wrong."),
     ("--start {whole_start} --end {whole_end},C7", "From END, swing 17 (C7) is wrong."),
   )
@@ -175,6 +186,7 @@ test "an entry that isn't a swing is refused and named, even after a wrong one" 
     ("--start c9,e9", "entry 2 of --start, e9,"),
     ("--start C9,C7,A7,M13", "entry 4 of --start, M13,"),
     ("--start C9,C7,A7 --end G7,sofa", "entry 2 of --end, sofa,"),
+    ("--start C9,C7,A7 --end G7,,G5", "entry 2 of --end,"),
     ("--start B2 --end sofa", "entry 1 of --start, B2,"),
   )
 

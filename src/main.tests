@@ -24,3 +24,12 @@ test "a bad option exits with 2" with scenarios {
     expect result.exit_code == 2 and result.stdout == ""
   })
 }
+
+test "a case number that's too large, or missing from a hint, is refused by name" with scenarios {
+  (options, named) =
+    each(("--case 1000000000000", "--case"), ("--grade easy --hint nudge", "--hint needs --case"))
+  with_tool(() => {
+    result = run_command(options)
+    expect result.exit_code == 2 and result.stdout == "" and result.stderr.contains(named)
+  })
+}
