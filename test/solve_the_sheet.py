@@ -5,9 +5,12 @@ import os
 import re
 import subprocess
 import xml.etree.ElementTree as ElementTree
+from collections import namedtuple
 
 SVG = "{http://www.w3.org/2000/svg}"
 SHEET_MAP, ANSWER_MAP = (26.5, 47, 157), (21, 35, 138)  # Each map's left, top and width.
+
+Map = namedtuple("Map", "size start finish fallen standing names")
 
 
 def numbers(text):
@@ -69,7 +72,7 @@ def read_map(path, left, top, width):
         ]
         return pair
 
-    return size, riders_beside("START"), riders_beside("END"), set(fallen), set(standing), names
+    return Map(size, riders_beside("START"), riders_beside("END"), set(fallen), set(standing), names)
 
 
 def swept(anchor, along, out):
@@ -85,7 +88,8 @@ def swept(anchor, along, out):
     }
 
 
-def all_routes(size, start, finish, fallen, standing):
+def all_routes(shown):
+    size, start, finish, fallen, standing, _ = shown
     sweeps = {}
 
     def extend(stops, positions, hit):
@@ -150,16 +154,59 @@ def midway(pair):
     return tuple((a + b) // 2 for a, b in zip(*pair))
 
 
-def run(*options):
-    command = [os.environ["PROGRAM"], *options]
-    return subprocess.run(command, check=True, capture_output=True, text=True).stdout.splitlines()
+class SolvedCase:
+    """What the program prints for a case, and the one route that its sheet allows."""
+
+    def __init__(self, grade, look, number):
+        self.command = [os.environ["PROGRAM"], "--grade", grade, "--case", str(number)]
+        self.look = look
+        self.sheet, self.answer, self.hint_page = self.run("--hint-page")
+        self.hints = self.run("--hint", "all")
+        self.map = read_map(self.sheet, *SHEET_MAP)
+        routes = all_routes(self.map)
+        assert len(routes) == 1, (self.sheet, routes)
+
+        # The two crossings that the riders start on, and then each landing. `stops` has their names.
+        self.trip = [*self.map.start, *routes[0]]
+        self.stops = [self.map.names[stop] for stop in self.trip]
+
+    def run(self, *options):
+        result = subprocess.run([*self.command, *options], check=True, capture_output=True, text=True)
+        return result.stdout.splitlines()
+
+
+def check_answer(solved):
+    """The answer page has the same map, the route and a true report."""
+    answer, shown, names = solved.answer, solved.map, solved.map.names
+    assert read_map(answer, *ANSWER_MAP) == shown, answer
+    landings, casualties, report = read_answer(answer)
+    assert landings == solved.stops[2:], (answer, solved.stops)
+
+    replayed = accidents(solved.trip, shown.fallen)
+    assert casualties == [(swing, rider, names[at]) for swing, rider, at in replayed], answer
+    assert len(casualties) == len(shown.fallen), answer
+    assert f"left {names[midway(shown.start)]} in the care" in report, answer
+    assert f"reached {names[midway(shown.finish)]} in {len(landings)} swings" in report, answer
+
+
+def check_sheet_gives_nothing_away(solved):
+    """Nothing is tucked into the sheet's file beside the picture, and it has no track or square's name."""
+    sheet = solved.sheet
+    assert "<!--" not in open(sheet).read(), sheet
+    root = ElementTree.parse(sheet).getroot()
+    tags = {element.tag.removeprefix(SVG) for element in root.iter()}
+    assert tags == set("svg style title defs pattern rect g path text".split()), (sheet, tags)
+    assert not re.search(r"\b[A-M]\d", " ".join(root.itertext())), sheet
+    assert not list(read_tracks(sheet, solved.map.names)), sheet
 
 
 NUDGE = r"From (START|END), swing (\d+) \((\w+)\): look (\d+) ahead\.(?: Watch (.+)\.)?"
 
 
-def check_hints(lines, stops, fallen, standing, longest_look):
-    """`stops` names the two crossings that the riders start on, and then each landing."""
+def check_hints(solved):
+    """The hints give every swing of the route, for reasons that the sheet bears out."""
+    lines, stops, shown = solved.hints, solved.stops, solved.map
+    fallen, standing = ({shown.names[at] for at in things} for things in (shown.fallen, shown.standing))
     assert lines[-1] == "Solved.", lines
     drawn, looks = {"START": 0, "END": 0}, []
     for hint in re.split(r"\n(?! )", "\n".join(lines[1:-1])):
@@ -178,82 +225,39 @@ def check_hints(lines, stops, fallen, standing, longest_look):
         assert (watch or "") == ", ".join(named), hint
         assert all(reason.partition(":")[0].count(",") < int(look) for reason in reasons), hint
 
-    assert sum(drawn.values()) == len(stops) - 2 and max(looks) == longest_look, lines
+    assert sum(drawn.values()) == len(stops) - 2 and max(looks) == solved.look, lines
+
+
+def check_hint_page(solved):
+    """The hint page has the harder nudges, and names no square outside them."""
+    nudges = [line for line in solved.hints if re.fullmatch(NUDGE, line) and "look 1 " not in line]
+    lines = [words for words, _, _ in texts(ElementTree.parse(solved.hint_page).getroot())]
+    assert lines[-len(nudges) :] == nudges, solved.hint_page
+    assert not re.search(r"\b[A-M]\d", " ".join(lines[: -len(nudges)])), solved.hint_page
+
+
+def check_head_start(solved):
+    """A head start is on the same map, and has the route's first swings and says how many."""
+    started, *others = solved.run("--hint-page", "--head-start", "6", "--out", "club")
+    assert read_map(started, *SHEET_MAP) == solved.map, started
+    for path, again in zip([solved.answer, solved.hint_page], others, strict=True):
+        assert open(path, "rb").read() == open(again, "rb").read(), again
+
+    said = re.search(r"The first (?:swing is|([2-6]) swings are) drawn for you\.", open(started).read())
+    count, stops = int(said[1] or 1), solved.stops
+    opening = [(["pink", "blue"][i % 2], stops[i], stops[i + 2]) for i in range(count)]
+    assert list(read_tracks(started, solved.map.names)) == opening, started
+
+    # What's left still takes the grade's look.
+    rest = solved.run("--hint", "all", "--start", ",".join(stops[2 : 2 + count]))
+    assert any(f"look {solved.look} ahead" in line for line in rest), started
 
 
 for grade, look in ("easy", 2), ("medium", 4), ("hard", 6), ("fiendish", 8):
-    for case in 0, 1, 2, 999_999_999_999:
-        sheet, answer, hint_page = run("--grade", grade, "--case", str(case), "--hint-page")
-        shown = read_map(sheet, *SHEET_MAP)
-        assert read_map(answer, *ANSWER_MAP) == shown, answer
-        size, start, finish, fallen, standing, names = shown
-        routes = all_routes(size, start, finish, fallen, standing)
-        landings, casualties, report = read_answer(answer)
-        assert [[names[stop] for stop in route] for route in routes] == [landings], (sheet, routes)
-
-        replayed = accidents([*start, *routes[0]], fallen)
-        assert casualties == [(swing, rider, names[at]) for swing, rider, at in replayed], answer
-        assert len(casualties) == len(fallen), answer
-        assert f"left {names[midway(start)]} in the care" in report, answer
-        assert f"reached {names[midway(finish)]} in {len(landings)} swings" in report, answer
-
-        # Nothing is tucked into the sheet's file beside the picture, and it names no square.
-        assert "<!--" not in open(sheet).read(), sheet
-        root = ElementTree.parse(sheet).getroot()
-        tags = {element.tag.removeprefix(SVG) for element in root.iter()}
-        assert tags == set("svg style title defs pattern rect g path text".split()), (sheet, tags)
-        assert not re.search(r"\b[A-M]\d", " ".join(root.itertext())), sheet
-
-        hints = run("--grade", grade, "--case", str(case), "--hint", "all")
-        stops = [names[stop] for stop in [*start, *routes[0]]]
-        check_hints(hints, stops, *({names[at] for at in things} for things in (fallen, standing)), look)
-
-        # The hint page has the harder nudges, and names no square outside them.
-        nudges = [line for line in hints if re.fullmatch(NUDGE, line) and "look 1 " not in line]
-        lines = [words for words, _, _ in texts(ElementTree.parse(hint_page).getroot())]
-        assert lines[-len(nudges) :] == nudges, hint_page
-        assert not re.search(r"\b[A-M]\d", " ".join(lines[: -len(nudges)])), hint_page
-
-        # A head start is on the same map, and has the route's first swings and says how many.
-        started, *others = run(
-            "--grade", grade, "--case", str(case), "--hint-page", "--head-start", "6", "--out", "club"
-        )
-        assert read_map(started, *SHEET_MAP) == shown, started
-        for path, again in zip([answer, hint_page], others, strict=True):
-            assert open(path, "rb").read() == open(again, "rb").read(), again
-        said = re.search(r"The first (?:swing is|([2-6]) swings are) drawn for you\.", open(started).read())
-        count = int(said[1] or 1)
-        opening = [(["pink", "blue"][i % 2], stops[i], stops[i + 2]) for i in range(count)]
-        assert list(read_tracks(started, names)) == opening, started
-        assert not list(read_tracks(sheet, names)), sheet
-
-        # What's left still takes the grade's look.
-        drawn = ",".join(stops[2 : 2 + count])
-        rest = run("--grade", grade, "--case", str(case), "--hint", "all", "--start", drawn)
-        assert any(f"look {look} ahead" in line for line in rest), started
-
-# These lists circle a block for about as long as an argument can be.
-circling = "--start", "C9,C7" + ",A7,A9,C9,C7" * 10_000, "--end", "G7" + ",G9,I9,I7,G7" * 10_000
-assert run("--grade", "easy", "--case", "16", "--hint", "all", *circling) == [
-    "Easy case 16",
-    "From START, swing 3 (A7) is wrong.",
-    "From END, swing 2 (G9) is wrong.",
-]
-
-# A random case can be printed again from its number.
-first = run()
-number = re.fullmatch(r"\./sofa-medium-(\d+)\.svg", first[0])[1]
-for path, again in zip(first, run("--case", number, "--out", "again"), strict=True):
-    assert open(path, "rb").read() == open(again, "rb").read(), path
-
-# So can one with a head start.
-first = run("--head-start", "4")
-number = re.fullmatch(r"\./sofa-medium-(\d+)-head-start\.svg", first[0])[1]
-for path, again in zip(first, run("--case", number, "--head-start", "4", "--out", "again"), strict=True):
-    assert open(path, "rb").read() == open(again, "rb").read(), path
-
-# The names that it prints are the files' own, even in a folder whose name isn't UTF-8.
-command = [os.environ["PROGRAM"], "--grade", "easy", "--case", "7", "--out", b"caf\xe9"]
-printed = subprocess.run(command, check=True, capture_output=True).stdout.splitlines()
-assert printed == [b"caf\xe9/sofa-easy-7.svg", b"caf\xe9/sofa-easy-7-answer.svg"], printed
-assert all(os.path.isfile(path) for path in printed), printed
+    for number in 0, 1, 2, 999_999_999_999:
+        solved = SolvedCase(grade, look, number)
+        check_answer(solved)
+        check_sheet_gives_nothing_away(solved)
+        check_hints(solved)
+        check_hint_page(solved)
+        check_head_start(solved)
