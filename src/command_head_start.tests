@@ -6,17 +6,32 @@ fn short_by(drawn: Int, asked: Int) -> Text {
   "sofa: drew {drawn} of {asked} swings, since more would make the puzzle easier than its grade\n"
 }
 
-test "--head-start saves its own sheet in place of the plain one, names it first, and warns if it's short"
+// Expects the run to save and name its pages, with a sheet that says what's `drawn` and no plain
+// one.
+fn expect_head_start(options: Str, name: Str, drawn: Str, warning: Str = "") {
+  var names = "{name}-head-start.svg\n{name}-answer.svg\n"
+  if options.contains("--hint-page") { names.add("{name}-hints.svg\n") }
+  with_tool(() => {
+    expect run_command(options) == CommandResult { stdout: names, stderr: warning }
+    sheet = read_file("{name}-head-start.svg") else panic("it was written")
+    expect sheet.contains(">The first {drawn} drawn for you.<")
+    expect read_file("{name}.svg") is none
+  })
+}
+
+test "--head-start saves its own sheet in place of the plain one, and names it first"
     with scenarios {
+  (options, name, drawn) = each(
+    ("--grade easy --case 16 --head-start 3", "./sofa-easy-16", "3 swings are"),
+    ("--case 7 --head-start 6 --out sheets", "sheets/sofa-medium-7", "6 swings are"),
+    ("--grade hard --case 5 --head-start 1 --hint-page --out club", "club/sofa-hard-5", "swing is"),
+  )
+
+  expect_head_start(options, name, drawn)
+}
+
+test "a short head start is saved and named as usual, with a warning" with scenarios {
   (options, name, drawn, warning) = each(
-    ("--grade easy --case 16 --head-start 3", "./sofa-easy-16", "3 swings are", ""),
-    ("--case 7 --head-start 6 --out sheets", "sheets/sofa-medium-7", "6 swings are", ""),
-    (
-      "--grade hard --case 5 --head-start 1 --hint-page --out club",
-      "club/sofa-hard-5",
-      "swing is",
-      "",
-    ),
     ("--case 2 --head-start 6", "./sofa-medium-2", "3 swings are", short_by(3, 6)),
     ("--case 9 --head-start 6", "./sofa-medium-9", "swing is", short_by(1, 6)),
     ("--case 508 --head-start 6", "./sofa-medium-508", "3 swings are", short_by(3, 6)),
@@ -28,14 +43,7 @@ test "--head-start saves its own sheet in place of the plain one, names it first
     ),
   )
 
-  var names = "{name}-head-start.svg\n{name}-answer.svg\n"
-  if options.contains("--hint-page") { names.add("{name}-hints.svg\n") }
-  with_tool(() => {
-    expect run_command(options) == CommandResult { stdout: names, stderr: warning }
-    sheet = read_file("{name}-head-start.svg") else panic("it was written")
-    expect sheet.contains(">The first {drawn} drawn for you.<")
-    expect read_file("{name}.svg") is none
-  })
+  expect_head_start(options, name, drawn, warning)
 }
 
 test "I'm warned just when the sheet has fewer swings than I asked for" with scenarios {
