@@ -32,13 +32,8 @@
 These are the ones that neither SPEC.md nor README.md gives.
 
 ### The puzzle
-- The riders stop two squares apart. A swing flattens the eight squares that the sofa passes over
-  any part of: a block and the ring around it, except for the far crossing.
-- The sheet shows where the trip began and ended, and who swung first and last. It doesn't give the
-  number of swings.
 - An earlier position is the same three squares, whichever way round. The riders may revisit a
   crossing, and the sofa may sweep a square again.
-- Pinkerton is in pink, and Bluett is in blue.
 - No kind of thing appears twice on a map.
 - The melon stall and the policeman always fall. No standing thing was just missed more often than
   the wedding cake. Which way a thing falls is left to chance.
@@ -46,7 +41,6 @@ These are the ones that neither SPEC.md nor README.md gives.
   route.
 
 ### The pages
-- A fallen thing lies on a pink burst, and a standing one is upright on a line.
 - Empty squares have only road markings.
 - On the answer page, tracks may hide much of a fallen thing's drawing. A head start's bare margins
   pass behind the drawings, so only its ink lies on one.
@@ -57,10 +51,9 @@ These are the ones that neither SPEC.md nor README.md gives.
   at the other end, the same look is enough, but the things to watch may differ from `--hint nudge`'s.
 
 ### The command
-- A case number is from 0 to 999,999,999,999, and a random one is below a million.
+- A random case number is below a million.
 - A run that's cut short may leave the answer page or the hint page without the sheet. It prints no
   name until all are saved, and the warning about a short head start comes before the names.
-- A run without `--hint-page` leaves an earlier hint page where it is.
 - A page isn't saved through a link that has the page's own name.
 - Every entry of `--start` and `--end` has to be a quarter circle on from the entry before, even after
   a wrong one. If one isn't, no swing is called wrong. The refusal names the first such entry as it
